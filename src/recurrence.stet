@@ -1,0 +1,112 @@
+// What a recurrence means: which term it gives at each position.
+import big { Integer }
+import ./fraction { Fraction }
+import ./polynomial { Polynomial, value_at }
+import ./sequence { Sequence }
+
+// lead(n)*a(n) = multipliers[0](n)*a(n-1) + multipliers[1](n)*a(n-2) + ...
+//
+// It gives the terms from the index `start` on. Those before that are its starting point.
+pub data Recurrence { lead: Polynomial, multipliers: List<Polynomial>, start: Size }
+  where multipliers.size <= start
+
+// How many terms back it reaches.
+pub fn Recurrence.order(self) -> Size { @multipliers.size }
+
+// The first `count` summands of the right side add up to `sum_numerator / sum_denominator`.
+pub spec fn sum_denominator(earlier: [Fraction], count: Int) -> Int {
+  if not (0 < count <= earlier.size) { return 1 }
+  sum_denominator(earlier, count - 1) * earlier[earlier.size - count].denominator.value()
+}
+
+pub spec fn sum_numerator(
+  multipliers: [Polynomial],
+  n: Int,
+  earlier: [Fraction],
+  count: Int,
+) -> Int {
+  if not (0 < count <= earlier.size and count <= multipliers.size) { return 0 }
+  term = earlier[earlier.size - count]
+  sum_numerator(multipliers, n, earlier, count - 1) * term.denominator.value()
+    + value_at(multipliers[count - 1].coefficients, n) * term.numerator.value()
+      * sum_denominator(earlier, count - 1)
+}
+
+// After the terms `earlier`, `term` is the one solution of the rule's equation at position n.
+pub spec fn determines(rule: Recurrence, n: Int, earlier: [Fraction], term: Fraction) -> Bool {
+  lead = value_at(rule.lead.coefficients, n)
+  order = rule.multipliers.size
+  divisor = lead * sum_denominator(earlier, order)
+  order <= earlier.size
+    and divisor != 0
+    and term.numerator.value() * divisor
+      == sum_numerator(rule.multipliers, n, earlier, order) * term.denominator.value()
+}
+
+// The rule gives every term of the sequence from its start to just before the index `end`.
+pub spec fn reproduces(rule: Recurrence, sequence: Sequence, end: Int) -> Bool {
+  end <= sequence.terms.size and every index in rule.start..end {
+    determines(rule, sequence.position(index), sequence.terms[..index], sequence.terms[index])
+  }
+}
+
+// The equation solved for a(n), as a quotient that isn't reduced and whose divisor may be zero.
+data Quotient { dividend: Integer, divisor: Integer }
+
+fn Recurrence.solve(self, n: Int, earlier: [Fraction]) -> Quotient {
+  require @order() <= earlier.size
+  claim result.dividend.value() == sum_numerator(@multipliers, n, earlier, @order())
+  claim result.divisor.value()
+    == value_at(@lead.coefficients, n) * sum_denominator(earlier, @order())
+  claim sum_denominator(earlier, @order()) > 0
+
+  var numerator = Integer.from_int(0), denominator = Integer.from_int(1)
+  for done, multiplier in @multipliers {
+    invariant numerator.value() == sum_numerator(@multipliers, n, earlier, done)
+    invariant denominator.value() == sum_denominator(earlier, done) and denominator.value() > 0
+
+    term = earlier[earlier.size - 1 - done]
+    summand = multiplier.at(n).mul(term.numerator).mul(denominator)
+    numerator = numerator.mul(term.denominator).add(summand)
+    denominator = denominator.mul(term.denominator)
+  }
+
+  Quotient { dividend: numerator, divisor: @lead.at(n).mul(denominator) }
+}
+
+// Returns none where the rule would divide by zero.
+pub fn Recurrence.term_after(self, n: Int, earlier: [Fraction]) -> Fraction? {
+  require @order() <= earlier.size
+  claim (result is none) == (value_at(@lead.coefficients, n) == 0)
+  claim if result is some(term) { determines(self, n, earlier, term) }
+
+  quotient = @solve(n, earlier)
+  Fraction.of(quotient.dividend, quotient.divisor)
+}
+
+fn Recurrence.gives(self, n: Int, earlier: [Fraction], term: Fraction) -> Bool {
+  require @order() <= earlier.size
+  claim result == determines(self, n, earlier, term)
+
+  quotient = @solve(n, earlier)
+  difference = term.numerator.mul(quotient.divisor).sub(quotient.dividend.mul(term.denominator))
+  not quotient.divisor.is_zero() and difference.is_zero()
+}
+
+// Returns the index of the first term from the start on that the rule doesn't give.
+pub fn Recurrence.first_miss(self, sequence: Sequence) -> Size? {
+  claim (result is none) == reproduces(self, sequence, sequence.terms.size)
+  claim if result is some(index) {
+    index < sequence.terms.size and reproduces(self, sequence, index)
+  }
+
+  for index in @start..sequence.terms.size {
+    invariant reproduces(self, sequence, min(index, sequence.terms.size))
+
+    if not @gives(sequence.position(index), sequence.terms[..index], sequence.terms[index]) {
+      return index
+    }
+  }
+
+  none
+}
