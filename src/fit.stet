@@ -1,0 +1,118 @@
+// Solves exactly for the coefficients of a recurrence of one shape.
+import big { Integer }
+import ./fraction { divide_exactly, gcd }
+import ./polynomial { Polynomial }
+import ./recurrence { Recurrence }
+import ./sequence { Sequence }
+
+// A recurrence reaches back `order` terms, and has powers of n up to `degree` in its multipliers.
+pub data Shape { order: Size, degree: Size }
+
+// How many coefficients it has, counting those on the left side. Fewer is simpler.
+pub fn Shape.size(self) -> Int { (@order + 1) * (@degree + 1) }
+
+// The rules of one shape whose equation holds furthest back from the last term, which is to the
+// index `holds_from`. Up to scale there's usually just one.
+pub data Fit { shape: Shape, holds_from: Size, rules: List<Recurrence> }
+
+// A value for each of a shape's coefficients: those that go with a(n), then with a(n-1), and so on.
+type Vector = List<Integer>
+
+// Each term gives a linear equation in the coefficients. Taking them from the last term backward,
+// until one would leave no solution, finds the rule and the end of an irregular opening together.
+pub fn fit(sequence: Sequence, shape: Shape) -> Fit {
+  require shape.order <= sequence.terms.size
+
+  size = shape.size()
+  var solutions = List.filled_by(size, row => {
+    List.filled_by(size, column => Integer.from_int(if row == column { 1 } else { 0 }))
+  })
+
+  var holds_from = sequence.terms.size
+  while holds_from > shape.order
+      and narrow(edit solutions, equation(sequence, shape, holds_from - 1)) {
+    holds_from -= 1
+  }
+
+  rules = solutions.map(solution => to_recurrence(solution, sequence, shape, holds_from))
+  Fit { shape, holds_from, rules }
+}
+
+// What each coefficient is multiplied by at this index, with the denominators cleared.
+fn equation(sequence: Sequence, shape: Shape, index: Int) -> Vector {
+  window = sequence.terms[index - shape.order..index + 1]
+  var scale = Integer.from_int(1)
+  for term in window {
+    scale = scale.mul(divide_exactly(term.denominator, gcd(scale, term.denominator)))
+  }
+
+  var factors = List<Integer>()
+  for term in reverse window {
+    var factor = term.numerator.mul(divide_exactly(scale, term.denominator))
+    for _ in 0..=shape.degree {
+      factors.push(factor)
+      factor = factor.mul_int(sequence.position(index))
+    }
+  }
+
+  factors
+}
+
+// Narrows a basis of solutions to those that also satisfy one more equation. If none would be left,
+// it returns false and changes nothing.
+fn narrow(edit solutions: List<Vector>, factors: Vector) -> Bool {
+  var errors = solutions.map(solution => dot(solution, factors))
+  at = errors.find_where(error => not error.is_zero()) else return true
+  if solutions.size == 1 { return false }
+
+  pivot = solutions.remove(at)
+  pivot_error = errors.remove(at)
+  for index, error in errors {
+    if error.is_zero() { continue }
+    common = gcd(error, pivot_error)
+    keep = divide_exactly(pivot_error, common)
+    cancel = divide_exactly(error, common)
+    solutions[index] = lowest_terms(
+      List.filled_by(pivot.size, i => solutions[index][i].mul(keep).sub(pivot[i].mul(cancel)))
+    )
+  }
+
+  true
+}
+
+fn dot(a: Vector, b: Vector) -> Integer {
+  var total = Integer.from_int(0)
+  for index, value in a { total = total.add(value.mul(b[index])) }
+  total
+}
+
+fn lowest_terms(vector: Vector) -> Vector {
+  var common = Integer.from_int(0)
+  for value in vector { common = gcd(common, value) }
+  vector.map(value => divide_exactly(value, common))
+}
+
+// Moves the earlier terms to the right side, and makes the lead's highest coefficient positive.
+fn to_recurrence(
+  solution: Vector,
+  sequence: Sequence,
+  shape: Shape,
+  holds_from: Size,
+) -> Recurrence {
+  width = shape.degree + 1
+  highest = solution[..width].last_where(value => not value.is_zero())
+  sign = if highest is some(value) and value.negative { -1 } else { 1 }
+  lead = Polynomial { coefficients: solution[..width].map(value => value.mul_int(sign)) }
+  multipliers = solution[width..].chunks(width).map(part => {
+    Polynomial { coefficients: part.map(value => value.mul_int(-sign)) }
+  })
+
+  // Where the lead is zero, the equation holds without giving a term, so the rule starts after
+  // that.
+  var start = holds_from
+  for index in holds_from..sequence.terms.size {
+    if lead.at(sequence.position(index)).is_zero() { start = index + 1 }
+  }
+
+  Recurrence { lead, multipliers, start }
+}
