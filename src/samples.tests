@@ -11,3 +11,10 @@ pub fn sequence_of(text: Str, first: Int = 0) -> Sequence {
 pub fn polynomial_of(coefficients: [Int]) -> Polynomial {
   Polynomial { coefficients: coefficients.map(number => Integer.from_int(number)) }
 }
+
+// The first `count` terms, each worked out from its index and the terms before it.
+pub fn generate(count: Size, next: fn(Int, [Int]) -> Int) -> Text {
+  var terms = List<Int>()
+  for n in 0..count { terms.push(next(n, terms)) }
+  terms.map(term => "{term}").join(" ")
+}

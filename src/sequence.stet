@@ -5,3 +5,9 @@ import ./fraction { Fraction }
 pub data Sequence { first: Int, terms: List<Fraction> }
 
 pub fn Sequence.position(self, index: Int) -> Int { @first + index }
+
+pub fn Sequence.prefix(self, count: Size) -> Sequence {
+  require count <= @terms.size
+
+  Sequence { ..self, terms: @terms[..count] }
+}

@@ -1,0 +1,53 @@
+// Holds terms back from the fitter, and tests its proposals on them. A rule can be printed or used
+// to predict only as a `Confirmed`, which no other module can make.
+import ./fit { Shape }
+import ./fitter { Fitter }
+import ./recurrence { Recurrence, reproduces }
+import ./sequence { Sequence }
+
+// A rule that has predicted the last `spare_count` terms of its sequence.
+pub type Confirmed {
+  pub readonly sequence: Sequence,
+  pub readonly rule: Recurrence,
+  pub readonly shape: Shape,
+  pub readonly spare_count: Size,
+}
+  claim reproduces(@rule, @sequence, @sequence.terms.size)
+  // There are spare terms, and none of them is excused as part of the starting point.
+  claim @spare_count >= 1 and @rule.start <= @sequence.terms.size - @spare_count
+
+pub type Trial {
+  pub readonly sequence: Sequence,
+  pub readonly spare_count: Size,
+  fitter: Fitter,
+  // The position of the spare term that the first rejected proposal didn't give.
+  pub readonly first_failure: Int? = none,
+}
+  claim 1 <= @spare_count <= @sequence.terms.size
+  // The fitter has the terms before the spare ones, and no others.
+  claim @fitter.seen.terms == @sequence.terms[..@sequence.terms.size - @spare_count]
+
+pub fn Trial.new(take sequence: Sequence, spare_count: Size) -> Trial {
+  require 1 <= spare_count <= sequence.terms.size
+
+  // With no bound on the opening, any list that ends in a few equal terms would have a rule.
+  latest_start = sequence.terms.size / 2
+  fitter = Fitter(sequence.prefix(sequence.terms.size - spare_count), latest_start)
+  Trial { sequence, spare_count, fitter }
+}
+
+// Returns a rule of this shape that was fitted without the spare terms, and then gave them all.
+pub fn Trial.attempt(edit self, shape: Shape) -> Confirmed? {
+  claim @sequence == old @sequence and @spare_count == old @spare_count
+  claim if result is some(found) {
+    found.sequence == @sequence and found.spare_count == @spare_count
+  }
+
+  for rule in @fitter.propose(shape) {
+    miss = rule.first_miss(@sequence)
+      else return Confirmed { sequence: @sequence, rule, shape, spare_count: @spare_count }
+    if @first_failure is none { @first_failure = @sequence.position(miss) }
+  }
+
+  none
+}
