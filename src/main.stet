@@ -3,17 +3,26 @@ import cli
 import io
 import system
 import ./input
+import ./report
+import ./search
+import ./sequence { Sequence }
 
 // Finds the rule behind a list of exact terms.
 data Options {
   // integers or fractions. With none, they're read from --file or standard input
   terms: List<Text>,
-  file: cli.File?,  // read the terms from this file
+  file: cli.File?,    // read the terms from this file
+  first: i32 = 0,     // the position of the first term
+  hold: SpareCount?,  // how many of the last terms to hold back (default: a fifth, and at least 3)
 } where terms.is_empty() or file is none, "give the terms or --file, but not both"
 
 Options is cli.Cli { terms as "TERM", file as "-f --file FILE" }
 
+type SpareCount = u32 where it >= 2, "has to be at least 2"
+
+const no_rule: u8 = 1
 const bad_input: u8 = 2
+const too_few_terms: u8 = 3
 
 // Bytes that aren't UTF-8 become replacement characters, which no term can contain.
 fn read_text(options: Options) -> Text {
@@ -27,10 +36,33 @@ fn complain(exit_code: u8, message: Str) -> u8 {
   io.report(exit_code, "findrule: {system.unquoted_line(message)}")
 }
 
+fn answer(sequence: Sequence, options: Options) -> u8 {
+  term_count = sequence.terms.size
+  spare_count = if options.hold is some(count) {
+    Int(count)
+  } else {
+    search.default_spare_count(term_count)
+  }
+
+  match search.search(sequence, spare_count) {
+    :found(found) => {
+      Console.print(report.rule_found(found))
+      0
+    }
+    :no_rule(first_failure) => {
+      Console.print(report.no_rule(term_count, spare_count, first_failure))
+      no_rule
+    }
+    :too_few(needed) => {
+      Console.print(report.too_few(term_count, spare_count, needed))
+      too_few_terms
+    }
+  }
+}
+
 fn main() -> u8 {
   options = cli.read<Options>("findrule") catch e { return cli.report(e) }
   text = read_text(options) catch e { return complain(bad_input, "{e}") }
   terms = input.parse_terms(text) catch e { return complain(bad_input, e.message()) }
-  Console.print("Read {terms.size.with_noun("term")}.")
-  0
+  answer(Sequence { first: options.first, terms }, options)
 }

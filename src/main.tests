@@ -10,13 +10,21 @@ fn with_tool(scene: fn()) {
   )
 }
 
+fn printed(exit_code: u8, text: Str) -> CommandResult {
+  CommandResult { exit_code, stdout: "{text}\n" }
+}
+
 fn refusal(message: Str) -> CommandResult {
   CommandResult { exit_code: 2, stderr: "findrule: {message}\n" }
 }
 
 test "terms come from the command line, a file or standard input" with scenarios {
   with_tool(() => {
-    expected = CommandResult { stdout: "Read 6 terms.\n" }
+    expected = printed(0, """
+      Rule: 2*a(n) = -a(n-1) for n >= 1
+        Starting from a(0) = 1
+        Confirmed by 3 spare terms, a(3) to a(5), held back from fitting
+      """)
     expect run_command("1 -1/2 1/4, -1/8,1/16 -1/32") == expected
     expect run_command("--file terms") == expected
     expect run_command("", input: "\u{feff}1\r\n-1/2\r\n1/4\r\n-1/8\r\n1/16\r\n-1/32") == expected
@@ -31,5 +39,40 @@ test "input that isn't a list of exact terms is refused" with scenarios {
     expect run_command("--file x") == refusal(`"x": no such file or folder`)
     expect run_command("--file terms 1").exit_code == 2
     expect run_command("", input: ['1', 0xff]).exit_code == 2
+  })
+}
+
+test "states an irregular opening, with the positions and the spare terms that were asked for"
+    with scenarios {
+  with_tool(() => {
+    expect run_command("--first 1 --hold 2 9 1 1 2 3 5 8 13") == printed(0, """
+      Rule: a(n) = a(n-1) + a(n-2) for n >= 4
+        Starting from a(2) = 1, a(3) = 1
+        After an irregular opening of 1 term, a(1)
+        Confirmed by 2 spare terms, a(7) to a(8), held back from fitting
+      """)
+    expect run_command("--hold 1 1 1 1 1 1 1").exit_code == 2
+  })
+}
+
+test "says when there are too few terms" with scenarios {
+  with_tool(() => {
+    expect run_command("1 2 4 8 16") == printed(3, """
+      Too few terms to test a rule, so nothing is predicted.
+      With 3 held back, it takes at least 6 terms, and you gave 5.
+      """)
+    expect run_command("").exit_code == 3
+    expect run_command("--hold 99 --file terms").exit_code == 3
+  })
+}
+
+test "says where a rule failed, and what couldn't be tested" with scenarios {
+  with_tool(() => {
+    expect run_command("1 2 4 8 16 31") == printed(1, """
+      No rule found, so nothing is predicted.
+      A rule fitted the earlier terms, but didn't give the spare term a(5).
+      With 3 held back, 6 terms are too few to test:
+        constant multipliers that reach back more than 1 term
+      """)
   })
 }

@@ -20,7 +20,7 @@ expect_text() {
 
 echo 1 2 4 8 16 32 > in
 expect_exit 0 "$PROGRAM" --file in
-expect_text out '6 terms'
+expect_text out 'a(n) = 2*a(n-1)'
 
 expect_exit 2 "$PROGRAM" --file missing
 expect_text err 'no such file or folder'

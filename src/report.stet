@@ -1,0 +1,66 @@
+// Words what the search found.
+import ./fit { Shape }
+import ./fitter { terms_to_fit }
+import ./formula
+import ./sequence { Sequence }
+import ./trial { Confirmed }
+
+pub fn rule_found(found: Confirmed) -> Text {
+  Confirmed { sequence, rule, spare_count, .. } = found
+  count = sequence.terms.size
+  opening = rule.start - rule.order()
+  var lines: List<Text> = [
+    "Rule: {formula.equation(rule)} for n >= {sequence.position(rule.start)}",
+  ]
+  if rule.order() > 0 {
+    lines.push("  Starting from {values(sequence, opening, rule.start)}")
+  }
+
+  if opening > 0 {
+    lines.push("  After an irregular opening of {span(sequence, 0, opening, "term")}")
+  }
+
+  lines.push(
+    "  Confirmed by {span(sequence, count - spare_count, count, "spare term")}, held back from fitting"
+  )
+  lines.join("\n")
+}
+
+pub fn no_rule(term_count: Size, spare_count: Size, first_failure: Int?) -> Text {
+  var lines: List<Text> = ["No rule found, so nothing is predicted."]
+  if first_failure is some(position) {
+    lines.push("A rule fitted the earlier terms, but didn't give the spare term a({position}).")
+  }
+
+  longest = longest_order(term_count - spare_count, degree: 0)
+  lines.push(
+    "With {spare_count.with_commas()} held back, {term_count.with_noun("term")} are too few to test:"
+  )
+  lines.push("  constant multipliers that reach back more than {longest.with_noun("term")}")
+  lines.join("\n")
+}
+
+pub fn too_few(term_count: Size, spare_count: Size, needed: Int) -> Text {
+  "Too few terms to test a rule, so nothing is predicted.\n"
+    + "With {spare_count.with_commas()} held back, it takes at least {needed.with_noun("term")}, "
+    + "and you gave {term_count.with_commas()}."
+}
+
+fn longest_order(fitting_count: Int, degree: Size) -> Int {
+  var order = 0
+  while terms_to_fit(Shape { order: order + 1, degree }) <= fitting_count { order += 1 }
+  order
+}
+
+// As in "a(0) = 1, a(1) = 1".
+fn values(sequence: Sequence, from: Int, end: Int) -> Text {
+  List
+    .filled_by(end - from, i => "a({sequence.position(from + i)}) = {sequence.terms[from + i]}")
+    .join(", ")
+}
+
+// As in "3 terms, a(5) to a(7)".
+fn span(sequence: Sequence, from: Int, end: Int, noun: Str) -> Text {
+  text = "{(end - from).with_noun(noun)}, a({sequence.position(from)})"
+  if end - from == 1 { text } else { "{text} to a({sequence.position(end - 1)})" }
+}
