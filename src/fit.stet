@@ -11,8 +11,8 @@ pub data Shape { order: Size, degree: Size }
 // How many coefficients it has, counting those on the left side. Fewer is simpler.
 pub fn Shape.size(self) -> Int { (@order + 1) * (@degree + 1) }
 
-// The rules of one shape whose equation holds furthest back from the last term, which is to the
-// index `holds_from`. Up to scale there's usually just one.
+// The rules of one shape that the terms bear out, whose equation holds from the index `holds_from`
+// to the last term. Up to scale there's seldom more than one.
 pub data Fit { shape: Shape, holds_from: Size, rules: List<Recurrence> }
 
 // A value for each of a shape's coefficients: those that go with a(n), then with a(n-1), and so on.
@@ -20,22 +20,37 @@ type Vector = List<Integer>
 
 // Each term gives a linear equation in the coefficients. Taking them from the last term backward,
 // until one would leave no solution, finds the rule and the end of an irregular opening together.
+//
+// Solutions count only once they've met an equation that they weren't adjusted for. Otherwise a
+// long rule could spend its coefficients on any terms at all, and be confirmed by a tail of zeros.
 pub fn fit(sequence: Sequence, shape: Shape) -> Fit {
-  require shape.order <= sequence.terms.size
-
   size = shape.size()
   var solutions = List.filled_by(size, row => {
     List.filled_by(size, column => Integer.from_int(if row == column { 1 } else { 0 }))
   })
 
+  var borne_out = List<Vector>(), borne_out_at = 0, is_adjusted = true
   var holds_from = sequence.terms.size
-  while holds_from > shape.order
-      and narrow(edit solutions, equation(sequence, shape, holds_from - 1)) {
-    holds_from -= 1
+  for index in reverse shape.order..sequence.terms.size {
+    factors = equation(sequence, shape, index)
+    errors = solutions.map(solution => dot(solution, factors))
+    if errors.find_where(error => not error.is_zero()) is some(pivot) {
+      if solutions.size == 1 { break }
+      narrow(edit solutions, errors, pivot)
+      is_adjusted = true
+    } else {
+      if is_adjusted {
+        borne_out = solutions
+        borne_out_at = index
+        is_adjusted = false
+      }
+
+      holds_from = index
+    }
   }
 
-  rules = solutions.map(solution => to_recurrence(solution, sequence, shape, holds_from))
-  Fit { shape, holds_from, rules }
+  rules = borne_out.map(solution => to_recurrence(solution, sequence, shape, holds_from))
+  Fit { shape, holds_from, rules: rules.filter(rule => rule.start <= borne_out_at) }
 }
 
 // What each coefficient is multiplied by at this index, with the denominators cleared.
@@ -58,13 +73,9 @@ fn equation(sequence: Sequence, shape: Shape, index: Int) -> Vector {
   factors
 }
 
-// Narrows a basis of solutions to those that also satisfy one more equation. If none would be left,
-// it returns false and changes nothing.
-fn narrow(edit solutions: List<Vector>, factors: Vector) -> Bool {
-  var errors = solutions.map(solution => dot(solution, factors))
-  at = errors.find_where(error => not error.is_zero()) else return true
-  if solutions.size == 1 { return false }
-
+// Narrows a basis of solutions to those that also satisfy an equation, which they miss by `errors`.
+// The solution at `at` is given up, to cancel the errors of the others.
+fn narrow(edit solutions: List<Vector>, take errors: List<Integer>, at: Size) {
   pivot = solutions.remove(at)
   pivot_error = errors.remove(at)
   for index, error in errors {
@@ -76,8 +87,6 @@ fn narrow(edit solutions: List<Vector>, factors: Vector) -> Bool {
       List.filled_by(pivot.size, i => solutions[index][i].mul(keep).sub(pivot[i].mul(cancel)))
     )
   }
-
-  true
 }
 
 fn dot(a: Vector, b: Vector) -> Integer {

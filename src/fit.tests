@@ -17,9 +17,15 @@ test "fits multipliers that depend on position" {
 
 test "a rule starts after the last position at which it would divide by zero" {
   // These are (n - 2)*n!, so (n - 3)*a(n) = n*(n - 2)*a(n-1).
-  found = fit(sequence_of("-2 -1 0 6 48 360 2880 25200"), Shape { order: 1, degree: 2 })
+  found =
+    fit(sequence_of("-2 -1 0 6 48 360 2880 25200 241920 2540160"), Shape { order: 1, degree: 2 })
   expect found.holds_from == 1
   expect found.rules.map(rule => rule.start) == [4]
+}
+
+test "solutions that were adjusted for every term aren't a fit" {
+  expect fitted("3 1 4 1", 1, 1).is_empty()
+  expect fitted("3 1 4 1 0 0 0 0 0", 1, 1).all(rule => rule.start > 4)
 }
 
 type Small = Int where -3 <= it <= 3
@@ -32,8 +38,7 @@ test "whatever is fitted gives the terms that it was fitted to" (
   degree: Few,
 ) {
   terms = numbers.map(number => Fraction.whole(Integer.from_int(number)))
-  if terms.size < order { return }
   sequence = Sequence { first, terms }
   rules = fit(sequence, Shape { order, degree }).rules
-  expect not rules.is_empty() and rules.all(rule => rule.first_miss(sequence) is none)
+  expect rules.all(rule => rule.first_miss(sequence) is none)
 }

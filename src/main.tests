@@ -55,6 +55,18 @@ test "states an irregular opening, with the positions and the spare terms that w
   })
 }
 
+test "multipliers are written for the user's positions" with scenarios {
+  with_tool(() => {
+    expect run_command("1 1 2 5 14 42 132 429") == printed(0, """
+      Rule: (n + 1)*a(n) = (4*n - 2)*a(n-1) for n >= 1
+        Starting from a(0) = 1
+        Confirmed by 3 spare terms, a(5) to a(7), held back from fitting
+      """)
+    expect run_command("--first -3 1 1 2 5 14 42 132 429").stdout
+      .starts_with("Rule: (n + 4)*a(n) = (4*n + 10)*a(n-1) for n >= -2\n")
+  })
+}
+
 test "says when there are too few terms" with scenarios {
   with_tool(() => {
     expect run_command("1 2 4 8 16") == printed(3, """
@@ -73,6 +85,7 @@ test "says where a rule failed, and what couldn't be tested" with scenarios {
       A rule fitted the earlier terms, but didn't give the spare term a(5).
       With 3 held back, 6 terms are too few to test:
         constant multipliers that reach back more than 1 term
+        position-dependent multipliers
       """)
   })
 }

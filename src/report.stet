@@ -32,11 +32,11 @@ pub fn no_rule(term_count: Size, spare_count: Size, first_failure: Int?) -> Text
     lines.push("A rule fitted the earlier terms, but didn't give the spare term a({position}).")
   }
 
-  longest = longest_order(term_count - spare_count, degree: 0)
   lines.push(
     "With {spare_count.with_commas()} held back, {term_count.with_noun("term")} are too few to test:"
   )
-  lines.push("  constant multipliers that reach back more than {longest.with_noun("term")}")
+  lines.push("  constant multipliers{beyond_reach(term_count - spare_count, degree: 0)}")
+  lines.push("  position-dependent multipliers{beyond_reach(term_count - spare_count, degree: 1)}")
   lines.join("\n")
 }
 
@@ -46,10 +46,11 @@ pub fn too_few(term_count: Size, spare_count: Size, needed: Int) -> Text {
     + "and you gave {term_count.with_commas()}."
 }
 
-fn longest_order(fitting_count: Int, degree: Size) -> Int {
+// Narrows a kind of multiplier to the rules that are too long to fit, unless they all are.
+fn beyond_reach(fitting_count: Int, degree: Size) -> Text {
   var order = 0
   while terms_to_fit(Shape { order: order + 1, degree }) <= fitting_count { order += 1 }
-  order
+  if order == 0 { "" } else { " that reach back more than {order.with_noun("term")}" }
 }
 
 // As in "a(0) = 1, a(1) = 1".

@@ -52,3 +52,40 @@ test "finds no rule for well-known sequences that have none" {
   )
   expect search(sequence_of(terms), 6) is :no_rule(_)
 }
+
+fn factorial(n: Int) -> Int {
+  if n == 0 { 1 } else { n * factorial(n - 1) }
+}
+
+test "finds multipliers that depend on position" {
+  derangements = "1 0 1 2 9 44 265 1854 14833 133496 1334961"
+  harmonic = "0 1 3/2 11/6 25/12 137/60 49/20 363/140 761/280 7129/2520 7381/2520"
+  apery = "1 5 73 1445 33001 819005 21460825 584307365 16367912425 468690849005 13657436403073"
+    + " 403676083788125 12073365010564729 364713572395983725 11111571997143198073"
+    + " 341034504521827105445 10534522198396293262825"
+  expect outcome(derangements) == "order 2 degree 1 from 2"
+  expect outcome(harmonic) == "order 2 degree 1 from 2"
+  expect outcome(apery) == "order 2 degree 3 from 2"
+  expect outcome("5 5 2 6 24 120 720 5040 40320 362880") == "order 1 degree 1 from 3"
+}
+
+test "constant multipliers come first, even if they take more coefficients" {
+  // n*a(n) = (n + 5)*a(n-1) also holds.
+  choose_five = generate(20, (n, earlier) => if n == 0 { 1 } else { earlier[n - 1] * (n + 5) / n })
+  expect outcome(choose_five) == "order 6 degree 0 from 6"
+}
+
+test "a rule that would divide by zero among the terms gives way to one that doesn't" {
+  // (n - 1 - zero_at)*a(n) = n*(n - zero_at)*a(n-1) holds, but misses a fitted or a spare term.
+  zero_at = each(10, 14)
+  expect outcome(generate(18, (n, _) => (n - zero_at) * factorial(n)))
+    .starts_with("order 2 degree 1")
+}
+
+test "a tail of zeros confirms a rule only if the terms before it bear the rule out" {
+  zeros = " 0".repeat(10)
+  expect outcome("3 1 4 1 5 9 2 6 5 3 5 8 9 7" + zeros) == "no rule"
+  expect outcome("0 0 3 1 4 1 5 9 2 6 5 3 5 8" + zeros) == "no rule"
+  expect outcome("1 13 78 286 715 1287 1716 1716 1287 715 286 78 13 1" + zeros)
+    == "order 1 degree 1 from 1"
+}
