@@ -5,10 +5,11 @@ import ./recurrence { Recurrence }
 // One part of a sum, with its sign kept apart so that it can be joined with + or -.
 data Summand { negative: Bool, text: Text }
 
-pub fn equation(rule: Recurrence) -> Text {
+// `step` is how far apart the positions of the rule's terms are.
+pub fn equation(rule: Recurrence, step: Int) -> Text {
   var right = List<Summand>()
   for index, multiplier in rule.multipliers {
-    right.extend(multiple(multiplier, "a(n-{index + 1})"))
+    right.extend(multiple(multiplier, "a(n-{(index + 1) * step})"))
   }
 
   "{sum(multiple(rule.lead, "a(n)"))} = {sum(right)}"

@@ -1,11 +1,13 @@
 import ./samples { polynomial_of }
 
 fn written(lead: List<Int>, multipliers: List<List<Int>>) -> Text {
-  equation(Recurrence {
+  rule = Recurrence {
     lead: polynomial_of(lead),
     multipliers: multipliers.map(multiplier => polynomial_of(multiplier)),
     start: multipliers.size,
-  })
+  }
+
+  equation(rule, step: 1)
 }
 
 test written {

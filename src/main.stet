@@ -46,7 +46,7 @@ fn answer(sequence: Sequence, options: Options) -> u8 {
 
   match search.search(sequence, spare_count) {
     :found(found) => {
-      Console.print(report.rule_found(found))
+      Console.print(report.answer_found(found))
       0
     }
     :no_rule(first_failure) => {

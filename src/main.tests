@@ -67,6 +67,21 @@ test "multipliers are written for the user's positions" with scenarios {
   })
 }
 
+test "each woven sequence has its own rule, opening and spare terms" with scenarios {
+  with_tool(() => {
+    expect run_command("--first -1 7 1 2 2 4 6 8 24 16 120 32 720 64") == printed(0, """
+      Two sequences are woven together.
+      Rule: a(n) = 2*a(n-2) for odd n >= 3
+        Starting from a(1) = 2
+        After an irregular opening of 1 term, a(-1)
+        Confirmed by 2 spare terms, a(9) to a(11), held back from fitting
+      Rule: 2*a(n) = (n + 2)*a(n-2) for even n >= 2
+        Starting from a(0) = 1
+        Confirmed by 1 spare term, a(10), held back from fitting
+      """)
+  })
+}
+
 test "says when there are too few terms" with scenarios {
   with_tool(() => {
     expect run_command("1 2 4 8 16") == printed(3, """

@@ -2,15 +2,28 @@
 import ./fit { Shape }
 import ./fitter { terms_to_fit }
 import ./formula
+import ./search { Answer }
 import ./sequence { Sequence }
 import ./trial { Confirmed }
 
-pub fn rule_found(found: Confirmed) -> Text {
+pub fn answer_found(answer: Answer) -> Text {
+  match answer {
+    :single(found) => rule_found(found, "n")
+    :woven(first, second) =>
+      "Two sequences are woven together.\n{strand_found(first)}\n{strand_found(second)}"
+  }
+}
+
+fn strand_found(found: Confirmed) -> Text {
+  rule_found(found, if found.sequence.first % 2 == 0 { "even n" } else { "odd n" })
+}
+
+fn rule_found(found: Confirmed, positions: Str) -> Text {
   Confirmed { sequence, rule, spare_count, .. } = found
   count = sequence.terms.size
   opening = rule.start - rule.order()
   var lines: List<Text> = [
-    "Rule: {formula.equation(rule)} for n >= {sequence.position(rule.start)}",
+    "Rule: {formula.equation(rule, sequence.step)} for {positions} >= {sequence.position(rule.start)}",
   ]
   if rule.order() > 0 {
     lines.push("  Starting from {values(sequence, opening, rule.start)}")

@@ -1,11 +1,14 @@
 // Tries rules from the simplest up, until the spare terms confirm one.
 import ./fit { Shape }
 import ./fitter { terms_to_fit }
-import ./sequence { Sequence }
+import ./sequence { Offset, Sequence, count_in_strand, is_strand }
 import ./trial { Confirmed, Trial }
 
+// One rule for all the terms, or one for each of two strands that take turns.
+pub type Answer = single(Confirmed) | woven(Confirmed, Confirmed)
+
 pub type Outcome =
-  | found(Confirmed)
+  | found(Answer)
   // If a rule fitted but wasn't confirmed, this has the position at which the simplest one failed.
   | no_rule(first_failure: Int?)
   | too_few(needed: Int)
@@ -16,32 +19,54 @@ type Kind = constant | by_position
 // A fifth of the terms, and at least three.
 pub fn default_spare_count(term_count: Size) -> Size { max(3, term_count / 5) }
 
-pub fn search(sequence: Sequence, spare_count: Size) -> Outcome {
-  require spare_count >= 2
-  claim (result is :too_few(_)) == (sequence.terms.size < spare_count + 3)
-  claim if result is :found(found) {
-    found.sequence == sequence and found.spare_count == spare_count
+// The answer is about all of these terms, and its spare terms are just the last `spare_count`.
+pub spec fn is_answer_for(answer: Answer, whole: Sequence, spare_count: Int) -> Bool {
+  fitting_count = whole.terms.size - spare_count
+  match answer {
+    :single(found) => found.sequence == whole and found.spare_count == spare_count
+    :woven(first, second) => is_strand(first.sequence, whole, 0)
+      and is_strand(second.sequence, whole, 1)
+      and first.sequence.terms.size - first.spare_count == (fitting_count + 1) / 2
+      and second.sequence.terms.size - second.spare_count == fitting_count / 2
   }
+}
+
+// Within each kind, rules are tried by how many coefficients they have. A woven pair has those of
+// both its rules, and loses a tie with a single rule.
+pub fn search(whole: Sequence, spare_count: Size) -> Outcome {
+  require spare_count >= 2  // Each strand needs one.
+  claim (result is :too_few(_)) == (whole.terms.size < spare_count + 3)
+  claim if result is :found(answer) { is_answer_for(answer, whole, spare_count) }
 
   needed = terms_to_fit(Shape { order: 1, degree: 0 }) + spare_count
-  if sequence.terms.size < needed { return :too_few(needed) }
+  if whole.terms.size < needed { return :too_few(needed) }
 
-  var whole = Trial(sequence, spare_count)
+  fitting_count = whole.terms.size - spare_count
+  var single = Trial(whole, spare_count)
+  var first = strand_trial(whole, 0, fitting_count), second = strand_trial(whole, 1, fitting_count)
   for kind in Kind.all {
-    for size in 1..=sequence.terms.size - spare_count {
-      if attempt_size(edit whole, kind, size) is some(found) { return :found(found) }
+    for size in 1..=fitting_count {
+      for shape in shapes(kind, size) {
+        single.attempt(shape)
+        first.attempt(shape)
+        second.attempt(shape)
+      }
+
+      if single.confirmed is some(found) { return :found(:single(found)) }
+      if first.confirmed is some(a)
+          and second.confirmed is some(b)
+          and a.shape.size() + b.shape.size() <= size {
+        return :found(:woven(a, b))
+      }
     }
   }
 
-  :no_rule(whole.first_failure)
+  :no_rule(single.first_failure)
 }
 
-fn attempt_size(edit trial: Trial, kind: Kind, size: Int) -> Confirmed? {
-  for shape in shapes(kind, size) {
-    if trial.attempt(shape) is some(found) { return found }
-  }
-
-  none
+fn strand_trial(whole: Sequence, offset: Offset, fitting_count: Size) -> Trial {
+  strand = whole.strand(offset)
+  Trial(strand, strand.terms.size - count_in_strand(fitting_count, offset))
 }
 
 // The shapes with this many coefficients. Those that reach back less come first.

@@ -7,7 +7,8 @@ fn summarize(found: Confirmed) -> Text {
 fn outcome(terms: Str) -> Text {
   sequence = sequence_of(terms)
   match search(sequence, default_spare_count(sequence.terms.size)) {
-    :found(found) => summarize(found)
+    :found(:single(found)) => summarize(found)
+    :found(:woven(first, second)) => "{summarize(first)} with {summarize(second)}"
     :no_rule(some(position)) => "failed at {position}"
     :no_rule(none) => "no rule"
     :too_few(needed) => "needs {needed}"
@@ -88,4 +89,18 @@ test "a tail of zeros confirms a rule only if the terms before it bear the rule 
   expect outcome("0 0 3 1 4 1 5 9 2 6 5 3 5 8" + zeros) == "no rule"
   expect outcome("1 13 78 286 715 1287 1716 1716 1287 715 286 78 13 1" + zeros)
     == "order 1 degree 1 from 1"
+}
+
+test "two rules are woven together only if that's simpler than one" {
+  expect outcome("1 2 1 2 1 2 1 2 1 2") == "order 2 degree 0 from 2"
+  expect outcome("1 1 2 3 8 15 48 105 384 945 3840 10395 46080 135135") == "order 2 degree 1 from 2"
+  powers = generate(30, (n, _) => (2 + n % 2).pow(n / 2))
+  expect outcome(powers) == "order 1 degree 0 from 1 with order 1 degree 0 from 1"
+  expect outcome("1 0 1 0 2 0 5 0 14 0 42 0 132")
+    == "order 1 degree 1 from 1 with order 0 degree 0 from 0"
+}
+
+test "both strands need a rule" {
+  // The primes from 5 to 19 happen to follow a rule, which the spare terms reject.
+  expect outcome("1 2 1 3 1 5 1 7 1 11 1 13 1 17 1 19 1 23 1 29") == "failed at 16"
 }

@@ -20,12 +20,16 @@ pub type Trial {
   pub readonly sequence: Sequence,
   pub readonly spare_count: Size,
   fitter: Fitter,
+  pub readonly confirmed: Confirmed? = none,
   // The position of the spare term that the first rejected proposal didn't give.
   pub readonly first_failure: Int? = none,
 }
   claim 1 <= @spare_count <= @sequence.terms.size
   // The fitter has the terms before the spare ones, and no others.
   claim @fitter.seen.terms == @sequence.terms[..@sequence.terms.size - @spare_count]
+  claim if @confirmed is some(found) {
+    found.sequence == @sequence and found.spare_count == @spare_count
+  }
 
 pub fn Trial.new(take sequence: Sequence, spare_count: Size) -> Trial {
   require 1 <= spare_count <= sequence.terms.size
@@ -36,18 +40,18 @@ pub fn Trial.new(take sequence: Sequence, spare_count: Size) -> Trial {
   Trial { sequence, spare_count, fitter }
 }
 
-// Returns a rule of this shape that was fitted without the spare terms, and then gave them all.
-pub fn Trial.attempt(edit self, shape: Shape) -> Confirmed? {
+// Tests the fitter's proposals of this shape on the spare terms, unless a rule is confirmed
+// already.
+pub fn Trial.attempt(edit self, shape: Shape) {
   claim @sequence == old @sequence and @spare_count == old @spare_count
-  claim if result is some(found) {
-    found.sequence == @sequence and found.spare_count == @spare_count
-  }
 
+  if @confirmed is not none { return }
   for rule in @fitter.propose(shape) {
-    miss = rule.first_miss(@sequence)
-      else return Confirmed { sequence: @sequence, rule, shape, spare_count: @spare_count }
+    miss = rule.first_miss(@sequence) else {
+      @confirmed = Confirmed { sequence: @sequence, rule, shape, spare_count: @spare_count }
+      return
+    }
+
     if @first_failure is none { @first_failure = @sequence.position(miss) }
   }
-
-  none
 }
