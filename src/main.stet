@@ -2,9 +2,10 @@
 import cli
 import io
 import system
+import ./forecast { Forecast }
 import ./input
 import ./report
-import ./search
+import ./search { Answer }
 import ./sequence { Sequence }
 
 // Finds the rule behind a list of exact terms.
@@ -12,17 +13,27 @@ data Options {
   // integers or fractions. With none, they're read from --file or standard input
   terms: List<Text>,
   file: cli.File?,    // read the terms from this file
+  next: u32 = 0,      // print this many terms after the given ones
+  at: List<Int>,      // print the later term at this position
   first: i32 = 0,     // the position of the first term
   hold: SpareCount?,  // how many of the last terms to hold back (default: a fifth, and at least 3)
 } where terms.is_empty() or file is none, "give the terms or --file, but not both"
 
-Options is cli.Cli { terms as "TERM", file as "-f --file FILE" }
+Options is cli.Cli {
+  terms as "TERM",
+  file as "-f --file FILE",
+  next as "-n --next COUNT",
+  at as "--at POSITION",
+  first as "--first POSITION",
+  hold as "--hold COUNT"
+}
 
 type SpareCount = u32 where it >= 2, "has to be at least 2"
 
 const no_rule: u8 = 1
 const bad_input: u8 = 2
 const too_few_terms: u8 = 3
+const term_undetermined: u8 = 4
 
 // Bytes that aren't UTF-8 become replacement characters, which no term can contain.
 fn read_text(options: Options) -> Text {
@@ -36,8 +47,41 @@ fn complain(exit_code: u8, message: Str) -> u8 {
   io.report(exit_code, "findrule: {system.unquoted_line(message)}")
 }
 
-fn answer(sequence: Sequence, options: Options) -> u8 {
+// Prints the requested terms in order of position, each just once.
+fn print_later_terms(answer: Answer, next_position: Int, options: Options) -> u8 {
+  var forecast = Forecast(answer), is_complete = true
+  end = next_position + options.next
+  for position in next_position..end {
+    if not print_term(edit forecast, position) { is_complete = false }
+  }
+
+  var distant = options.at.filter(position => position >= end).sorted()
+  distant.dedup()
+  for position in distant {
+    if not print_term(edit forecast, position) { is_complete = false }
+  }
+
+  if is_complete { 0 } else { term_undetermined }
+}
+
+// Returns false if the rule doesn't give the term.
+fn print_term(edit forecast: Forecast, position: Int) -> Bool {
+  term = forecast.term_at(position) catch stop {
+    Console.print("a({position}) isn't predicted: the rule divides by zero at n = {stop.position}")
+    return false
+  }
+
+  Console.print("a({position}) = {term}")
+  true
+}
+
+fn run(sequence: Sequence, options: Options) -> u8 {
   term_count = sequence.terms.size
+  next_position = sequence.position(term_count)
+  if options.at.any(position => position < next_position) {
+    return complain(bad_input, "--at has to be after the given terms, so {next_position} or more")
+  }
+
   spare_count = if options.hold is some(count) {
     Int(count)
   } else {
@@ -45,9 +89,9 @@ fn answer(sequence: Sequence, options: Options) -> u8 {
   }
 
   match search.search(sequence, spare_count) {
-    :found(found) => {
-      Console.print(report.answer_found(found))
-      0
+    :found(answer) => {
+      Console.print(report.answer_found(answer))
+      print_later_terms(answer, next_position, options)
     }
     :no_rule(first_failure) => {
       Console.print(report.no_rule(term_count, spare_count, first_failure))
@@ -64,5 +108,5 @@ fn main() -> u8 {
   options = cli.read<Options>("findrule") catch e { return cli.report(e) }
   text = read_text(options) catch e { return complain(bad_input, "{e}") }
   terms = input.parse_terms(text) catch e { return complain(bad_input, e.message()) }
-  answer(Sequence { first: options.first, terms }, options)
+  run(Sequence { first: options.first, terms }, options)
 }

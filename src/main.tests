@@ -84,7 +84,7 @@ test "each woven sequence has its own rule, opening and spare terms" with scenar
 
 test "says when there are too few terms" with scenarios {
   with_tool(() => {
-    expect run_command("1 2 4 8 16") == printed(3, """
+    expect run_command("1 2 4 8 16 --next 1 --at 9") == printed(3, """
       Too few terms to test a rule, so nothing is predicted.
       With 3 held back, it takes at least 6 terms, and you gave 5.
       """)
@@ -95,12 +95,43 @@ test "says when there are too few terms" with scenarios {
 
 test "says where a rule failed, and what couldn't be tested" with scenarios {
   with_tool(() => {
-    expect run_command("1 2 4 8 16 31") == printed(1, """
+    expect run_command("1 2 4 8 16 31 --next 1 --at 9") == printed(1, """
       No rule found, so nothing is predicted.
       A rule fitted the earlier terms, but didn't give the spare term a(5).
       With 3 held back, 6 terms are too few to test:
         constant multipliers that reach back more than 1 term
         position-dependent multipliers
+      """)
+  })
+}
+
+test "prints the later terms that were asked for, in order and once each" with scenarios {
+  with_tool(() => {
+    expect run_command("--first 1 2 4 8 16 32 64 --at 70 --at 8 --next 2 --at 10 --at 70")
+      == printed(0, """
+        Rule: a(n) = 2*a(n-1) for n >= 2
+          Starting from a(1) = 2
+          Confirmed by 3 spare terms, a(4) to a(6), held back from fitting
+        a(7) = 128
+        a(8) = 256
+        a(10) = 1024
+        a(70) = 1180591620717411303424
+        """)
+    expect run_command("--file terms --at 5")
+      == refusal("--at has to be after the given terms, so 6 or more")
+    expect run_command("--file terms --next -1").exit_code == 2
+  })
+}
+
+test "makes up no term where the rule divides by zero" with scenarios {
+  with_tool(() => {
+    expect run_command("1/9 1/8 1/7 1/6 1/5 1/4 1/3 1/2 --next 3") == printed(4, """
+      Rule: (n - 9)*a(n) = (n - 10)*a(n-1) for n >= 1
+        Starting from a(0) = 1/9
+        Confirmed by 3 spare terms, a(5) to a(7), held back from fitting
+      a(8) = 1
+      a(9) isn't predicted: the rule divides by zero at n = 9
+      a(10) isn't predicted: the rule divides by zero at n = 9
       """)
   })
 }
