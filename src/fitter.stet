@@ -1,13 +1,20 @@
 // Proposes rules for the terms that it's given, which never include those held back.
-import ./fit { Shape }
+import ./fit { Fit, Shape }
 import ./recurrence { Recurrence }
+import ./screen { Screen }
 import ./sequence { Sequence }
 
-pub type Fitter { pub readonly seen: Sequence, latest_start: Size }
+pub type Fitter {
+  pub readonly seen: Sequence,
+  latest_start: Size,
+  screen: Screen,
+  fitted: List<Fit> = [],
+}
 
 // It proposes only rules that start at the index `latest_start` or before.
 pub fn Fitter.new(take seen: Sequence, latest_start: Size) -> Fitter {
-  Fitter { seen, latest_start }
+  screen = Screen(seen.terms)
+  Fitter { seen, latest_start, screen }
 }
 
 // The fewest terms that a shape is fitted to. Up to scale, any `size - 1` equations have a
@@ -20,5 +27,20 @@ pub fn Fitter.propose(edit self, shape: Shape) -> List<Recurrence> {
 
   if @seen.terms.size < terms_to_fit(shape) { return [] }
   latest_start = min(@latest_start, @seen.terms.size - shape.size())
-  fit.fit(@seen, shape).rules.filter(rule => rule.start <= latest_start)
+  holds_from = @screen.holds_from(shape)
+  if holds_from > latest_start or @fitted.any(earlier => covers(earlier, shape, holds_from)) {
+    return []
+  }
+
+  found = fit.fit(@seen, shape)
+  @fitted.push(found)
+  found.rules.filter(rule => rule.start <= latest_start)
+}
+
+// A rule also fits every shape that's longer and of higher degree. Unless such a shape explains
+// more of the terms, fitting it would only find the same rule in disguise.
+fn covers(earlier: Fit, shape: Shape, holds_from: Int) -> Bool {
+  earlier.shape.order <= shape.order
+    and earlier.shape.degree <= shape.degree
+    and earlier.holds_from <= holds_from
 }

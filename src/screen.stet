@@ -1,0 +1,165 @@
+// Estimates quickly how far back a shape would fit, by working modulo a prime. Exact fitting is
+// slow on shapes that don't fit, since their numbers grow huge. The screen only chooses what's
+// worth fitting, so a slip here could hide a rule, but never produce a wrong one.
+//
+// One sweep covers a whole family of shapes: every order for one degree, or every degree for one
+// order. It's the iterative order basis algorithm of Beckermann and Labahn, keeping only the
+// errors.
+import big { Integer }
+import ./fit { Shape }
+import ./fraction { Fraction }
+
+// Its square fits in a u64, and it's obscure, so that no natural sequence is built from it.
+const prime: u64 = 3_141_592_661
+
+type Residue = u64 where it < prime
+
+// Names what's fixed in a family. The other half of a shape is called its growth.
+type Family = of_degree(Size) | of_order(Size)
+
+// For one equation, the growths in `low..high` have solutions that meet it without being adjusted.
+data Growths { low: Int, high: Int }
+
+pub type Screen {
+  term_count: Size,
+  // The last term comes first. This is none if the prime would hide a term.
+  residues: List<Residue>?,
+  sweeps: Map<Family, List<Growths>>,
+}
+
+pub fn Screen.new(terms: [Fraction]) -> Screen {
+  Screen { term_count: terms.size, residues: residues_backward(terms), sweeps: Map() }
+}
+
+// The `holds_from` that `fit` would find, unless the prime happens to divide one of its
+// determinants. A screen with no residues lets every shape through.
+pub fn Screen.holds_from(edit self, shape: Shape) -> Int {
+  require shape.order <= @term_count
+
+  residues = @residues else return shape.order
+
+  // A sweep's cost grows with what's fixed, so the smaller half of the shape is fixed.
+  (family, growth, skipped) = if shape.degree <= shape.order {
+    (Family.of_degree(shape.degree), shape.order, shape.order)
+  } else {
+    (Family.of_order(shape.order), shape.degree, 0)
+  }
+
+  rows = @sweeps.get_or_insert_by(family, () => sweep(residues, family))
+  last_met = rows.find_last_where(met => met.low <= growth < met.high) else return @term_count
+  @term_count - (last_met + 1 - skipped)
+}
+
+// A generator of the solutions: the least growth that it fits in, and its error in each row.
+data Generator { growth: Int, errors: List<Residue> }
+
+fn generators(residues: [Residue], family: Family) -> List<Generator> {
+  count = residues.size
+  match family {
+    :of_order(order) => List.filled_by(order + 1, lag => Generator {
+      growth: 0,
+      errors: residues[lag..count - order + lag],
+    })
+    :of_degree(degree) => {
+      // A shape of order r has no equation in the first r rows, and this generator absorbs those.
+      var all: List<Generator> = [
+        Generator {
+          growth: 1,
+          errors: List.filled_by(count, row => Residue(if row == 0 { 1 } else { 0 })),
+        },
+      ]
+      var errors = copy residues
+      for _ in 0..=degree {
+        all.push(Generator { growth: 0, errors })
+        for row, edit error in errors { error = multiply(error, reduce(row)) }
+      }
+
+      all
+    }
+  }
+}
+
+// Returns the growths that meet each row, from the last term backward.
+fn sweep(residues: [Residue], family: Family) -> List<Growths> {
+  var basis = generators(residues, family), rows = List<Growths>()
+  for row in 0..basis[0].errors.size {
+    low = basis.map(each => each.growth).min() else panic("a family has a generator")
+    at = basis.find_min_by(each => (each.errors[row] == 0, each.growth))
+      else panic("a family has a generator")
+    if basis[at].errors[row] == 0 {
+      rows.push(Growths { low, high: Int.max_value() })
+      continue
+    }
+
+    var pivot = basis.swap_remove(at)
+    rows.push(Growths { low, high: pivot.growth })
+    scale = inverse(pivot.errors[row])
+    for edit other in basis {
+      subtract_multiple(
+        edit other.errors[row..],
+        pivot.errors[row..],
+        multiply(other.errors[row], scale),
+      )
+    }
+
+    pivot.grow(family, row)
+    basis.push(pivot)
+  }
+
+  rows
+}
+
+// Clears a generator's error in this row, by reaching back one more term or by a factor that's zero
+// at the row's position.
+fn Generator.grow(edit self, family: Family, row: Size) {
+  @growth += 1
+  match family {
+    :of_degree(_) => {
+      _ = @errors.pop()
+      @errors.insert(row, 0)
+    }
+    :of_order(_) => for distance, edit error in @errors[row..] {
+      error = multiply(error, reduce(distance))
+    }
+  }
+}
+
+fn subtract_multiple(edit errors: [Residue], others: [Residue], factor: Residue) {
+  require errors.size == others.size
+
+  if factor == 0 { return }
+  for index, edit error in errors { error = (error + (prime - factor) * others[index]) % prime }
+}
+
+fn residues_backward(terms: [Fraction]) -> List<Residue>? {
+  var residues = List<Residue>()
+  for term in reverse terms {
+    top = residue(term.numerator)
+    bottom = residue(term.denominator)
+    if bottom == 0 or (top == 0 and not term.numerator.is_zero()) { return none }
+    residues.push(multiply(top, inverse(bottom)))
+  }
+
+  residues
+}
+
+fn residue(number: Integer) -> Residue {
+  division = number.div_rem_floor(Integer.from_int(Int(prime))) else panic("the prime isn't zero")
+  division.remainder.magnitude.to_u64() else panic("a remainder is below the prime")
+}
+
+fn reduce(number: Size) -> Residue { u64(number) % prime }
+
+fn multiply(a: Residue, b: Residue) -> Residue { a * b % prime }
+
+// By Fermat's little theorem, this is `value` to the power `prime - 2`.
+fn inverse(value: Residue) -> Residue {
+  var product: Residue = 1, square = value, exponent = prime - 2
+  while exponent > 0 {
+    if exponent % 2 == 1 { product = multiply(product, square) }
+    square = multiply(square, square)
+    exponent /= 2
+  }
+
+  product
+}
