@@ -1,0 +1,37 @@
+#!/usr/bin/env python3
+"""Runs long lists, huge terms and distant positions through the built program."""
+import math
+import os
+import random
+import subprocess
+import sys
+
+if hasattr(sys, "set_int_max_str_digits"):
+    sys.set_int_max_str_digits(0)
+
+
+def run(terms, *options):
+    command = [os.environ["PROGRAM"], *options]
+    done = subprocess.run(command, input=" ".join(map(str, terms)), capture_output=True, text=True)
+    return done.returncode, done.stdout.splitlines()
+
+
+def catalan(n):
+    return math.comb(2 * n, n) // (n + 1)
+
+
+code, lines = run(map(catalan, range(2000)), "--at", "20000")
+assert code == 0 and lines[0] == "Rule: (n + 1)*a(n) = (4*n - 2)*a(n-1) for n >= 1", lines[0]
+assert lines[-1] == f"a(20000) = {catalan(20000)}"
+
+code, lines = run([*map(catalan, range(999)), 1])
+assert code == 1 and lines[1].endswith("the spare term a(999)."), lines
+
+rng = random.Random(1)
+code, lines = run(rng.randrange(10**30) for _ in range(1000))
+assert code == 1 and lines[0].startswith("No rule found"), lines
+
+# The screen can't work with powers of its own prime, so these go straight to exact fitting.
+for base in [10**6000 + 1, 3141592661]:
+    code, lines = run((base**n for n in range(10)), "--next", "1")
+    assert code == 0 and lines[-1] == f"a(10) = {base**10}"
