@@ -20,6 +20,9 @@ pub fn Fraction.of(numerator: Integer, denominator: Integer) -> Fraction? {
   }
 
   if denominator.is_zero() { return none }
+
+  // Most sequences are whole numbers, and dividing by 1 would take most of a long forecast's time.
+  if denominator.to_int() == 1 { return Fraction { numerator, denominator } }
   common = gcd(numerator, denominator)
   top = divide_exactly(numerator, common)
   bottom = divide_exactly(denominator, common)
