@@ -2,7 +2,8 @@
 
 ## Open questions about the spec
 - **How long may an irregular opening be?** The spec doesn't say. With no bound, any list that ends
-  in a few equal terms would have a rule. So a rule has to give at least half of the terms.
+  in a few equal terms would have a rule. So a rule has to give at least half of the terms, and a
+  woven rule half of its strand's.
 - **May a second rule be tried after the first fails on the spare terms?** Yes. The spare terms only
   accept or reject a finished rule, and never change one.
 - **Is a decimal such as 0.333 exact?** It may have been rounded, so it's refused. Write a fraction.
@@ -14,3 +15,21 @@
 4. A later term is exactly what the rule gives. Where the rule gives nothing, none is made up.
 5. I get the simplest rule found, and constant multipliers come before ones that depend on position.
 6. My terms are read exactly as I wrote them, however large, or else refused.
+
+## Other rules
+- Within a kind of multiplier, the simplest rule has the fewest coefficients, counting zeros:
+  (terms reached back + 1) × (highest power of n + 1). On a tie, it's the one that reaches back less.
+- A woven pair has the coefficients of both its rules, and loses a tie with a single rule. It counts
+  as constant only if both rules are.
+- A rule has no added constant. a(n) = 2*a(n-1) + 1 is found as a(n) = 3*a(n-1) - 2*a(n-2).
+- A rule has to give at least as many of the fitted terms as it has coefficients, and one of those
+  without having been adjusted for it. So Fibonacci's rule takes five terms, and three spare.
+- A rule starts after the last given position at which it would divide by zero. The terms before its
+  starting point are called the irregular opening.
+- When no rule is found, the command says which rules there were too few terms to test. If a single
+  rule fitted and then failed, it names the spare term, but not the rule.
+- Where a rule would divide by zero at a later position, that term and those after it in its strand
+  are each reported as not predicted.
+- Later terms are printed in order of position, once each. `--at` refuses a position that isn't
+  after the given terms.
+- Two commas with no term between them are refused. A comma always separates terms, so 1,000 is two.
