@@ -16,11 +16,7 @@ pub fn Polynomial.at(self, n: Int) -> Integer {
   claim result.value() == value_at(@coefficients, n)
 
   var total = Integer.from_int(0)
-  for power, coefficient in reverse @coefficients {
-    invariant total.value() == value_at(@coefficients[power..], n)
-
-    total = total.mul_int(n).add(coefficient)
-  }
+  for coefficient in reverse @coefficients { total = total.mul_int(n).add(coefficient) }
 
   total
 }

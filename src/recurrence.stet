@@ -62,6 +62,7 @@ fn Recurrence.solve(self, n: Int, earlier: [Fraction]) -> Quotient {
 
   var numerator = Integer.from_int(0), denominator = Integer.from_int(1)
   for done, multiplier in @multipliers {
+    // The two are the sum of the first `done` summands.
     invariant numerator.value() == sum_numerator(@multipliers, n, earlier, done)
     invariant denominator.value() == sum_denominator(earlier, done) and denominator.value() > 0
 
