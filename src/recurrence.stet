@@ -32,6 +32,25 @@ pub spec fn sum_numerator(
       * sum_denominator(earlier, count - 1)
 }
 
+// For whole numbers, that's just the sum that someone would work out by hand.
+pub proof fn whole_terms_add_up_plainly(
+  multipliers: [Polynomial],
+  n: Int,
+  earlier: [Fraction],
+  count: Int,
+) {
+  require 0 <= count <= multipliers.size and count <= earlier.size
+  require every term in earlier { term.denominator.value() == 1 }
+  claim sum_denominator(earlier, count) == 1
+  claim sum_numerator(multipliers, n, earlier, count) == range_list(0, count).sum(i => {
+    value_at(multipliers[i].coefficients, n) * earlier[earlier.size - 1 - i].numerator.value()
+  })
+
+  if count > 0 {
+    whole_terms_add_up_plainly(multipliers, n, earlier, count - 1)
+  }
+}
+
 // After the terms `earlier`, `term` is the one solution of the rule's equation at position n.
 pub spec fn determines(rule: Recurrence, n: Int, earlier: [Fraction], term: Fraction) -> Bool {
   lead = value_at(rule.lead.coefficients, n)
