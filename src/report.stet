@@ -22,9 +22,8 @@ fn rule_found(found: Confirmed, positions: Str) -> Text {
   Confirmed { sequence, rule, spare_count, .. } = found
   count = sequence.terms.size
   opening = rule.start - rule.order()
-  var lines: List<Text> = [
-    "Rule: {formula.equation(rule, sequence.step)} for {positions} >= {sequence.position(rule.start)}",
-  ]
+  equation = formula.equation(rule, sequence.step)
+  var lines: List<Text> = ["Rule: {equation} for {positions} >= {sequence.position(rule.start)}"]
   if rule.order() > 0 {
     lines.push("  Starting from {values(sequence, opening, rule.start)}")
   }
@@ -33,9 +32,8 @@ fn rule_found(found: Confirmed, positions: Str) -> Text {
     lines.push("  After an irregular opening of {span(sequence, 0, opening, "term")}")
   }
 
-  lines.push(
-    "  Confirmed by {span(sequence, count - spare_count, count, "spare term")}, held back from fitting"
-  )
+  spares = span(sequence, count - spare_count, count, "spare term")
+  lines.push("  Confirmed by {spares}, held back from fitting")
   lines.join("\n")
 }
 
@@ -45,9 +43,8 @@ pub fn no_rule(term_count: Size, spare_count: Size, first_failure: Int?) -> Text
     lines.push("A rule fitted the earlier terms, but didn't give the spare term a({position}).")
   }
 
-  lines.push(
-    "With {spare_count.with_commas()} held back, {term_count.with_noun("term")} are too few to test:"
-  )
+  given = term_count.with_noun("term")
+  lines.push("With {spare_count.with_commas()} held back, {given} are too few to test:")
   lines.push("  constant multipliers{beyond_reach(term_count - spare_count, degree: 0)}")
   lines.push("  position-dependent multipliers{beyond_reach(term_count - spare_count, degree: 1)}")
   lines.join("\n")
