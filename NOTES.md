@@ -24,6 +24,9 @@
 - A rule has no added constant. a(n) = 2*a(n-1) + 1 is found as a(n) = 3*a(n-1) - 2*a(n-2).
 - A rule has to give at least as many of the fitted terms as it has coefficients, and one of those
   without having been adjusted for it. So Fibonacci's rule takes five terms, and three spare.
+- No coefficient may rest on a single term. With any one of the terms that a rule gives left out, the
+  others, spare ones included, still have to fix its nonzero coefficients. So zeros or repeats alone
+  confirm no rule about the terms between them.
 - A rule starts after the last given position at which it would divide by zero. The terms before its
   starting point are called the irregular opening.
 - When no rule is found, the command says which rules there were too few terms to test. If a single

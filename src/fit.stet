@@ -16,7 +16,7 @@ pub fn Shape.size(self) -> Int { (@order + 1) * (@degree + 1) }
 pub data Fit { shape: Shape, holds_from: Size, rules: List<Recurrence> }
 
 // A value for each of a shape's coefficients: those that go with a(n), then with a(n-1), and so on.
-type Vector = List<Integer>
+pub type Vector = List<Integer>
 
 // Each term gives a linear equation in the coefficients. Taking them from the last term backward,
 // until one would leave no solution, finds the rule and the end of an irregular opening together.
@@ -24,11 +24,7 @@ type Vector = List<Integer>
 // Solutions count only once they've met an equation that they weren't adjusted for. Otherwise a
 // long rule could spend its coefficients on any terms at all, and be confirmed by a tail of zeros.
 pub fn fit(sequence: Sequence, shape: Shape) -> Fit {
-  size = shape.size()
-  var solutions = List.filled_by(size, row => {
-    List.filled_by(size, column => Integer.from_int(if row == column { 1 } else { 0 }))
-  })
-
+  var solutions = unit_vectors(shape.size())
   var borne_out = List<Vector>(), borne_out_at = 0, is_adjusted = true
   var holds_from = sequence.terms.size
   for index in reverse shape.order..sequence.terms.size {
@@ -53,8 +49,15 @@ pub fn fit(sequence: Sequence, shape: Shape) -> Fit {
   Fit { shape, holds_from, rules: rules.filter(rule => rule.start <= borne_out_at) }
 }
 
+// A basis of all the vectors of this size.
+pub fn unit_vectors(size: Size) -> List<Vector> {
+  List.filled_by(size, row => {
+    List.filled_by(size, column => Integer.from_int(if row == column { 1 } else { 0 }))
+  })
+}
+
 // What each coefficient is multiplied by at this index, with the denominators cleared.
-fn equation(sequence: Sequence, shape: Shape, index: Int) -> Vector {
+pub fn equation(sequence: Sequence, shape: Shape, index: Int) -> Vector {
   window = sequence.terms[index - shape.order..index + 1]
   var scale = Integer.from_int(1)
   for term in window {
@@ -89,15 +92,16 @@ fn narrow(edit solutions: List<Vector>, take errors: List<Integer>, at: Size) {
   }
 }
 
-fn dot(a: Vector, b: Vector) -> Integer {
+pub fn dot(a: Vector, b: Vector) -> Integer {
   var total = Integer.from_int(0)
   for index, value in a { total = total.add(value.mul(b[index])) }
   total
 }
 
-fn lowest_terms(vector: Vector) -> Vector {
+pub fn lowest_terms(vector: Vector) -> Vector {
   var common = Integer.from_int(0)
   for value in vector { common = gcd(common, value) }
+  if common.is_zero() { return vector }
   vector.map(value => divide_exactly(value, common))
 }
 

@@ -10,9 +10,9 @@ import ./fit { Shape }
 import ./fraction { Fraction }
 
 // Its square fits in a u64, and it's obscure, so that no natural sequence is built from it.
-const prime: u64 = 3_141_592_661
+pub const prime: u64 = 3_141_592_661
 
-type Residue = u64 where it < prime
+pub type Residue = u64 where it < prime
 
 // Names what's fixed in a family. The other half of a shape is called its growth.
 type Family = of_degree(Size) | of_order(Size)
@@ -143,7 +143,7 @@ fn residues_backward(terms: [Fraction]) -> List<Residue>? {
   residues
 }
 
-fn residue(number: Integer) -> Residue {
+pub fn residue(number: Integer) -> Residue {
   division = number.div_rem_floor(Integer.from_int(Int(prime))) else panic("the prime isn't zero")
   division.remainder.magnitude.to_u64() else panic("a remainder is below the prime")
 }

@@ -1,3 +1,4 @@
+import random
 import ./samples { generate, sequence_of }
 
 fn summarize(found: Confirmed) -> Text {
@@ -89,6 +90,44 @@ test "a tail of zeros confirms a rule only if the terms before it bear the rule 
   expect outcome("0 0 3 1 4 1 5 9 2 6 5 3 5 8" + zeros) == "no rule"
   expect outcome("1 13 78 286 715 1287 1716 1716 1287 715 286 78 13 1" + zeros)
     == "order 1 degree 1 from 1"
+}
+
+test "zeros between the terms don't bear a rule out" {
+  // A rule that reaches back 8 terms fits too, and the spare terms reject that one.
+  expect outcome("3 0 1 0 4 0 1 0 5 0 9 0 2 0 6 0 5" + " 0".repeat(13)) == "failed at 24"
+
+  // Only the 5 and the 7 speak for 5*a(n) = 7*a(n-11), and any two numbers would do as well.
+  expect outcome(generate(30, (n, _) => if n == 8 { 5 } else if n == 19 { 7 } else { 0 }))
+    == "no rule"
+}
+
+test "a rule that the terms do bear out is found despite zeros and repeats" {
+  expect outcome("1 0 8 0 28 0 56 0 70 0 56 0 28 0 8 0 1" + " 0".repeat(13))
+    == "order 1 degree 1 from 1 with order 0 degree 0 from 0"
+  expect outcome("1 0 2 0 4 0 8 0") == "order 2 degree 0 from 2"
+  expect outcome("3 1 4 1 5 3 1 4 1 5 3 1 4 1") == "order 5 degree 0 from 5"
+  expect outcome(generate(30, (n, _) => if n % 11 == 5 { 1 } else { 0 }))
+    == "order 11 degree 0 from 11"
+}
+
+type Gap = Int where 1 <= it <= 5
+type LastDrawn = Int where 15 <= it <= 23
+
+// The numbers are large, so that no equation holds by chance.
+test "drawn numbers have no rule, whatever pattern lies between and after them" (
+  seed: u64,
+  gap: Gap,
+  last: LastDrawn,
+) {
+  for (start, ratio) in [(0, 1), (7, 1), (1, -1), (1, 2)] {
+    var rng = random.new(seed)
+    terms = generate(30, (n, _) => {
+      is_drawn = n <= last and (last - n) % gap == 0
+      start * ratio.pow(n) + if is_drawn { 1 + rng.below(1_000_000_000) } else { 0 }
+    })
+
+    expect search(sequence_of(terms), 6) is :no_rule(_)
+  }
 }
 
 test "two rules are woven together only if that's simpler than one" {

@@ -1,5 +1,6 @@
 // Holds terms back from the fitter, and tests its proposals on them. A rule can be printed or used
 // to predict only as a `Confirmed`, which no other module can make.
+import ./cross_check { is_cross_checked }
 import ./fit { Shape }
 import ./fitter { Fitter }
 import ./recurrence { Recurrence, reproduces }
@@ -47,11 +48,11 @@ pub fn Trial.attempt(edit self, shape: Shape) {
 
   if @confirmed is not none { return }
   for rule in @fitter.propose(shape) {
-    miss = rule.first_miss(@sequence) else {
+    if rule.first_miss(@sequence) is some(miss) {
+      if @first_failure is none { @first_failure = @sequence.position(miss) }
+    } else if is_cross_checked(rule, shape, @sequence) {
       @confirmed = Confirmed { sequence: @sequence, rule, shape, spare_count: @spare_count }
       return
     }
-
-    if @first_failure is none { @first_failure = @sequence.position(miss) }
   }
 }

@@ -1,0 +1,22 @@
+import ./polynomial { Polynomial }
+import ./samples { polynomial_of, sequence_of }
+
+// Judges the rule lead*a(n) = multiplier*a(n-2), from a(2) on.
+fn is_checked(lead: Int, multiplier: Int, terms: Str) -> Bool {
+  multipliers: List<Polynomial> = [polynomial_of([0]), polynomial_of([multiplier])]
+  rule = Recurrence { lead: polynomial_of([lead]), multipliers, start: 2 }
+  is_cross_checked(rule, Shape { order: 2, degree: 0 }, sequence_of(terms))
+}
+
+test is_checked {
+  5, 7, "5 0 7"        => false
+  5, 7, "5 0 7 0"      => false
+  5, 7, "25 0 35 0 49" => true
+  5, 7, "5 10 7 14"    => true
+  1, 0, "3 1 0"        => true
+}
+
+test "a rule isn't refused because the prime hides its terms" {
+  terms = "{screen.prime} 0 {screen.prime} 0 {screen.prime}"
+  expect is_checked(1, 1, terms)
+}
