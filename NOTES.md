@@ -29,8 +29,9 @@
   confirm no rule about the terms between them.
 - A rule starts after the last given position at which it would divide by zero. The terms before its
   starting point are called the irregular opening.
-- When no rule is found, the command says which rules there were too few terms to test. If a single
-  rule fitted and then failed, it names the spare term, but not the rule.
+- When no rule is found, the command lists every kind of rule that there were too few terms to test,
+  by reach, power of n, strand and opening, and says how many terms a rule takes. If a single rule
+  fitted and then failed, it names the spare term, but not the rule.
 - Where a rule would divide by zero at a later position, that term and those after it in its strand
   are each reported as not predicted.
 - Later terms are printed in order of position, once each. `--at` refuses a position that isn't

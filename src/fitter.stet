@@ -19,7 +19,36 @@ pub fn Fitter.new(take seen: Sequence, latest_start: Size) -> Fitter {
 
 // The fewest terms that a shape is fitted to. Up to scale, any `size - 1` equations have a
 // solution, so a fit means something only if it satisfies one more.
-pub fn terms_to_fit(shape: Shape) -> Int { shape.order + shape.size() }
+pub fn terms_to_fit(shape: Shape) -> Int {
+  claim result == stated_terms(shape.order, shape.degree)
+
+  shape.order + shape.size()
+}
+
+// How many terms the report says that a rule takes.
+pub spec fn stated_terms(order: Int, degree: Int) -> Int { order + (order + 1) * (degree + 1) }
+
+// How far back a rule of this degree can reach, and still be fitted. It's 0 if none can.
+pub fn longest_order(fitting_count: Size, degree: Size) -> Size {
+  claim every order: Size {
+    if order >= 1 {
+      (order <= result) == (stated_terms(order, degree) <= fitting_count)
+    }
+  }
+
+  max(fitting_count - degree - 1, 0) / (degree + 2)
+}
+
+// The highest power of n in any rule that reaches back and can be fitted. It's 0 if none has one.
+pub fn highest_degree(fitting_count: Size) -> Size {
+  claim every order: Size, degree: Size {
+    if order >= 1 and degree > result { stated_terms(order, degree) > fitting_count }
+  }
+
+  claim result == 0 or stated_terms(1, result) <= fitting_count
+
+  max(fitting_count - 3, 0) / 2
+}
 
 pub fn Fitter.propose(edit self, shape: Shape) -> List<Recurrence> {
   claim @seen == old @seen

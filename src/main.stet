@@ -94,7 +94,7 @@ fn run(sequence: Sequence, options: Options) -> u8 {
       print_later_terms(answer, next_position, options)
     }
     :no_rule(first_failure) => {
-      Console.print(report.no_rule(term_count, spare_count, first_failure))
+      Console.print(report.no_rule(sequence, spare_count, first_failure))
       no_rule
     }
     :too_few(needed) => {

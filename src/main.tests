@@ -1,4 +1,5 @@
 // These tests run the real main on a simulated machine.
+import big { Integer }
 import server/scenarios { CommandResult, run_command }
 
 fn with_tool(scene: fn()) {
@@ -101,7 +102,44 @@ test "says where a rule failed, and what couldn't be tested" with scenarios {
       With 3 held back, 6 terms are too few to test:
         constant multipliers that reach back more than 1 term
         position-dependent multipliers
+        any other rule that takes more than 3 terms to fit
+        a woven rule that takes more than 2 for even n, or 1 for odd n
+        a rule that gives fewer than half of its sequence's terms
+      A rule that reaches back r terms, with powers of n up to d, takes r + (r + 1)*(d + 1)
+      terms to fit, after any irregular opening. Zeros and repeats can make it take more.
       """)
+  })
+}
+
+// The first `count` terms of (n!)^power.
+fn factorial_powers(count: Size, power: Size) -> Text {
+  var term = Integer.from_int(1), terms = "1"
+  for n in 1..count {
+    term = term.mul(Integer.from_int(n).pow(power))
+    terms.add(" {term}")
+  }
+
+  terms
+}
+
+test "says when a short rule's powers are too high to test" with scenarios {
+  with_tool(() => {
+    expect run_command("", input: factorial_powers(30, 11)) == printed(1, """
+      No rule found, so nothing is predicted.
+      With 6 held back, 30 terms are too few to test:
+        constant multipliers that reach back more than 11 terms
+        position-dependent multipliers that reach back more than 7 terms
+        multipliers with a power of n above 10
+        any other rule that takes more than 24 terms to fit
+        a woven rule that takes more than 12 for even n, or 12 for odd n
+        a rule that gives fewer than half of its sequence's terms
+      A rule that reaches back r terms, with powers of n up to d, takes r + (r + 1)*(d + 1)
+      terms to fit, after any irregular opening. Zeros and repeats can make it take more.
+      """)
+    expect run_command("", input: factorial_powers(30, 10)).stdout
+      .starts_with("Rule: a(n) = n^10*a(n-1) for n >= 1\n")
+    expect run_command("", input: factorial_powers(31, 11)).stdout
+      .starts_with("Rule: a(n) = n^11*a(n-1) for n >= 1\n")
   })
 }
 

@@ -1,9 +1,8 @@
 // Words what the search found.
-import ./fit { Shape }
-import ./fitter { terms_to_fit }
+import ./fitter { highest_degree, longest_order }
 import ./formula
 import ./search { Answer }
-import ./sequence { Sequence }
+import ./sequence { Offset, Sequence, count_in_strand }
 import ./trial { Confirmed }
 
 pub fn answer_found(answer: Answer) -> Text {
@@ -14,8 +13,10 @@ pub fn answer_found(answer: Answer) -> Text {
   }
 }
 
-fn strand_found(found: Confirmed) -> Text {
-  rule_found(found, if found.sequence.first % 2 == 0 { "even n" } else { "odd n" })
+fn strand_found(found: Confirmed) -> Text { rule_found(found, parity(found.sequence.first)) }
+
+fn parity(position: Int) -> Str {
+  if position % 2 == 0 { "even n" } else { "odd n" }
 }
 
 fn rule_found(found: Confirmed, positions: Str) -> Text {
@@ -37,17 +38,46 @@ fn rule_found(found: Confirmed, positions: Str) -> Text {
   lines.join("\n")
 }
 
-pub fn no_rule(term_count: Size, spare_count: Size, first_failure: Int?) -> Text {
+pub fn no_rule(whole: Sequence, spare_count: Size, first_failure: Int?) -> Text {
   var lines: List<Text> = ["No rule found, so nothing is predicted."]
   if first_failure is some(position) {
     lines.push("A rule fitted the earlier terms, but didn't give the spare term a({position}).")
   }
 
-  given = term_count.with_noun("term")
+  given = whole.terms.size.with_noun("term")
   lines.push("With {spare_count.with_commas()} held back, {given} are too few to test:")
-  lines.push("  constant multipliers{beyond_reach(term_count - spare_count, degree: 0)}")
-  lines.push("  position-dependent multipliers{beyond_reach(term_count - spare_count, degree: 1)}")
+  for rules in untested(whole.first, whole.terms.size - spare_count) { lines.push("  {rules}") }
+  lines.push(
+    "A rule that reaches back r terms, with powers of n up to d, takes r + (r + 1)*(d + 1)"
+  )
+  lines.push("terms to fit, after any irregular opening. Zeros and repeats can make it take more.")
   lines.join("\n")
+}
+
+// The first three are the plainest cases of the fourth. The longer a rule is, the lower its powers
+// have to be, and listing each such limit would take dozens of lines for a long sequence.
+fn untested(first_position: Int, fitting_count: Size) -> List<Text> {
+  var kinds: List<Text> = [
+    "constant multipliers{beyond_reach(fitting_count, degree: 0)}",
+    "position-dependent multipliers{beyond_reach(fitting_count, degree: 1)}",
+  ]
+  degree = highest_degree(fitting_count)
+  if degree > 0 {
+    kinds.push("multipliers with a power of n above {degree.with_commas()}")
+  }
+
+  kinds.push("any other rule that takes more than {fitting_count.with_noun("term")} to fit")
+  kinds.push(
+    "a woven rule that takes more than {strand_limit(first_position, fitting_count, 0)}, "
+      + "or {strand_limit(first_position, fitting_count, 1)}"
+  )
+  kinds.push("a rule that gives fewer than half of its sequence's terms")
+  kinds
+}
+
+// As in "12 for even n".
+fn strand_limit(first_position: Int, fitting_count: Size, offset: Offset) -> Text {
+  "{count_in_strand(fitting_count, offset).with_commas()} for {parity(first_position + offset)}"
 }
 
 pub fn too_few(term_count: Size, spare_count: Size, needed: Int) -> Text {
@@ -57,9 +87,8 @@ pub fn too_few(term_count: Size, spare_count: Size, needed: Int) -> Text {
 }
 
 // Narrows a kind of multiplier to the rules that are too long to fit, unless they all are.
-fn beyond_reach(fitting_count: Int, degree: Size) -> Text {
-  var order = 0
-  while terms_to_fit(Shape { order: order + 1, degree }) <= fitting_count { order += 1 }
+fn beyond_reach(fitting_count: Size, degree: Size) -> Text {
+  order = longest_order(fitting_count, degree)
   if order == 0 { "" } else { " that reach back more than {order.with_noun("term")}" }
 }
 
