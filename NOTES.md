@@ -20,7 +20,7 @@
 - Within a kind of multiplier, the simplest rule has the fewest coefficients, counting zeros:
   (terms reached back + 1) × (highest power of n + 1). On a tie, it's the one that reaches back less.
 - A woven pair has the coefficients of both its rules, and loses a tie with a single rule. It counts
-  as constant only if both rules are.
+  as constant only if both rules are. Each strand gets its own simplest rule, constant ones first.
 - A rule has no added constant. a(n) = 2*a(n-1) + 1 is found as a(n) = 3*a(n-1) - 2*a(n-2).
 - A rule has to give at least as many of the fitted terms as it has coefficients, and one of those
   without having been adjusted for it. So Fibonacci's rule takes five terms, and three spare.

@@ -1,4 +1,7 @@
 import random
+import ./drawn { draw_sequence }
+import ./plain_search { plain_search }
+import ./recurrence { Recurrence }
 import ./samples { generate, sequence_of }
 
 fn summarize(found: Confirmed) -> Text {
@@ -142,4 +145,46 @@ test "two rules are woven together only if that's simpler than one" {
 test "both strands need a rule" {
   // The primes from 5 to 19 happen to follow a rule, which the spare terms reject.
   expect outcome("1 2 1 3 1 5 1 7 1 11 1 13 1 17 1 19 1 23 1 29") == "failed at 16"
+}
+
+fn expect_same_as_plain(whole: Sequence, spare_count: Size) {
+  rules: List<Recurrence> = match search(whole, spare_count) {
+    :found(:single(found)) => [found.rule]
+    :found(:woven(first, second)) => [first.rule, second.rule]
+    :no_rule(_) | :too_few(_) => []
+  }
+
+  // The terms are here so that a failure shows them.
+  shown = "from a({whole.first}), holding {spare_count}: {whole.terms}"
+  expect (shown, rules) == (shown, plain_search(whole, spare_count))
+}
+
+test "agrees with a plain search on drawn sequences" (seed: u64) {
+  var rng = random.new(seed)
+  for count in 7..=22 by 3 {
+    expect_same_as_plain(draw_sequence(edit rng, count + rng.below(3)), rng.between(2, 4))
+  }
+}
+
+test "agrees with a plain search on every short list of zeros and ones" {
+  count = each(5..=11)
+  for bits in 0..1 << count {
+    expect_same_as_plain(sequence_of(generate(count, (n, _) => (bits >> n) & 1)), 2)
+  }
+}
+
+// Their shortest rule divides by zero just after the zero term, and longer rules are its multiples.
+test "agrees with a plain search wherever the shortest rule would divide by zero" {
+  zero_at = each(0..18)
+  expect_same_as_plain(sequence_of(generate(18, (n, _) => (n - zero_at) * factorial(n))), 3)
+  expect_same_as_plain(
+    sequence_of(List.filled_by(18, n => "{n - zero_at}/{factorial(n)}").join(" ")),
+    3,
+  )
+}
+
+// Few drawn sequences end in zeros with so little to spare that one equation decides.
+test "agrees with a plain search where a rule is only just borne out" {
+  terms = each("-2 1 3 3 1 0 0 0 0", "-3 -10 -10 0 5 2 0 0 0 0 0", "-1 0 15 40 45 24 5 0 0 0 0 0")
+  expect_same_as_plain(sequence_of(terms), 3)
 }

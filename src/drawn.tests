@@ -1,0 +1,52 @@
+// Draws short sequences that have a rule, or nearly have one. Their numbers are small, so ties and
+// equations that hold by chance are common.
+import big { Integer }
+import random { Rng }
+import ./fraction { Fraction }
+import ./recurrence { Recurrence }
+import ./samples { polynomial_of }
+import ./sequence { Sequence }
+
+pub fn draw_sequence(edit rng: Rng, count: Size) -> Sequence {
+  first = rng.between(-3, 3)
+  var terms = List<Fraction>()
+  if rng.chance(0.4) {
+    strands = [
+      draw_terms(edit rng, first, 2, (count + 1) / 2),
+      draw_terms(edit rng, first + 1, 2, count / 2),
+    ]
+    terms = List.filled_by(count, index => strands[index % 2][index / 2])
+  } else {
+    terms = draw_terms(edit rng, first, 1, count)
+  }
+
+  if rng.chance(0.15) { terms[rng.below(count)] = draw_term(edit rng) }
+  Sequence { first, terms }
+}
+
+// The opening may be just too long. Where the rule divides by zero, any term is put in.
+fn draw_terms(edit rng: Rng, first: Int, step: Int, count: Size) -> List<Fraction> {
+  order = rng.between(0, 3 / step + 1)
+  degree = rng.below(2)
+  lead: List<Int> = if degree > 0 and rng.chance(0.5) {
+    [-(first + step * rng.below(count)), 1]
+  } else {
+    [rng.between(1, 2)]
+  }
+
+  multipliers = List.filled_by(order, _ => {
+    polynomial_of(List.filled_by(degree + 1, _ => rng.between(-2, 2)))
+  })
+
+  start = order + if rng.chance(0.6) { 0 } else { rng.between(1, count / 2 + 1) }
+  rule = Recurrence { lead: polynomial_of(lead), multipliers, start }
+  var terms = List<Fraction>()
+  for index in 0..count {
+    given = if index < start { none } else { rule.term_after(first + index * step, terms) }
+    terms.push(given else draw_term(edit rng))
+  }
+
+  terms
+}
+
+fn draw_term(edit rng: Rng) -> Fraction { Fraction.whole(Integer.from_int(rng.between(-2, 3))) }
