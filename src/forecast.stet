@@ -8,57 +8,162 @@ import ./trial { Confirmed }
 // The rule would divide by zero at this position, so it gives no term there or after.
 pub data Undetermined { position: Int }
 
+// All of a sequence's terms, from the first that was given up to some later one.
+pub spec data History { terms: List<Fraction> }
+
+pub spec fn position_of(found: Confirmed, index: Int) -> Int {
+  found.sequence.first + index * found.sequence.step
+}
+
+// It begins with the given terms, and the rule gives each of the others from those before it.
+pub spec fn carries_on(found: Confirmed, terms: [Fraction]) -> Bool {
+  given = found.sequence.terms
+  given.size <= terms.size
+    and terms[..given.size] == given
+    and every index in given.size..terms.size {
+      determines(found.rule, position_of(found, index), terms[..index], terms[index])
+    }
+}
+
+// Carrying the given terms on by the rule reaches `term` at just this position.
+pub spec fn reaches(found: Confirmed, position: Int, term: Fraction) -> Bool {
+  any history: History {
+    carries_on(found, history.terms)
+      and position_of(found, history.terms.size - 1) == position
+      and history.terms.last() == term
+  }
+}
+
+// The rule divides by zero at `stop`, which lies between the given terms and `position`, and in the
+// same strand.
+pub spec fn is_blocked(found: Confirmed, position: Int, stop: Int) -> Bool {
+  value_at(found.rule.lead.coefficients, stop) == 0
+    and position_of(found, found.sequence.terms.size) <= stop <= position
+    and is_in_strand(found, stop)
+    and is_in_strand(found, position)
+}
+
+pub spec fn is_in_strand(found: Confirmed, position: Int) -> Bool {
+  found.sequence.step == 1 or (position - found.sequence.first) % 2 == 0
+}
+
+// Each position is in just one of the answer's strands.
+pub spec fn covers_every_position(answer: Answer) -> Bool {
+  match answer {
+    :single(found) => found.sequence.step == 1
+    :woven(first, second) => first.sequence.step == 2
+      and second.sequence.step == 2
+      and second.sequence.first == first.sequence.first + 1
+  }
+}
+
+// The rule of the strand that the position is in.
+pub spec fn rule_for(answer: Answer, position: Int) -> Confirmed {
+  match answer {
+    :single(found) => found
+    :woven(first, second) => if is_in_strand(first, position) { first } else { second }
+  }
+}
+
 // Carries one rule forward. It keeps only the terms that the rule reaches back to, so that a
 // distant term doesn't take the memory of all those before it.
-type Runner { rule: Recurrence, step: Int, last_position: Int, recent: List<Fraction> }
-  claim @recent.size == @rule.order() + 1
+type Runner {
+  found: Confirmed,
+  last_position: Int,
+  recent: List<Fraction>,
+  history: ProofOnly<History>,
+}
+  claim 1 <= @found.sequence.step <= 2
+  claim carries_on(@found, @history.terms)
+  claim @last_position == position_of(@found, @history.terms.size - 1)
+  claim @recent.size == @found.rule.order() + 1 and @recent.size <= @history.terms.size
+  claim @recent == @history.terms[@history.terms.size - @recent.size..]
 
 fn Runner.new(found: Confirmed) -> Runner {
-  claim result.rule == found.rule and result.step == found.sequence.step
-  claim result.last_position == found.sequence.position(found.sequence.terms.size - 1)
-  claim result.recent == found.sequence.terms[found.sequence.terms.size - result.recent.size..]
+  proved require 1 <= found.sequence.step <= 2
+  claim result.found == found
 
   terms = found.sequence.terms
   Runner {
-    rule: found.rule,
-    step: found.sequence.step,
+    found,
     last_position: found.sequence.position(terms.size - 1),
     recent: terms[terms.size - found.rule.order() - 1..],
+    history: proof_only(History { terms }),
   }
 }
 
 fn Runner.advance(edit self) {
-  claim @rule == old @rule and @step == old @step
-  claim fails == (value_at(@rule.lead.coefficients, old @last_position + @step) == 0)
+  claim @found == old @found
+  claim fails
+    == (value_at(@found.rule.lead.coefficients, old @last_position + @found.sequence.step) == 0)
   claim if fails { identical(self, old self) }
+  claim if fails Undetermined { position } { position == @last_position + @found.sequence.step }
   claim if succeeds {
-    @last_position == old @last_position + @step
-      and @recent[..@rule.order()] == (old @recent)[1..]
-      and determines(@rule, @last_position, old @recent, @recent[@rule.order()])
+    @last_position == old @last_position + @found.sequence.step
+      and @recent[..@found.rule.order()] == (old @recent)[1..]
+      and determines(@found.rule, @last_position, old @recent, @recent[@found.rule.order()])
   }
 
-  position = @last_position + @step
-  term = @rule.term_after(position, @recent) else fail Undetermined { position }
+  position = @last_position + @found.sequence.step
+  term = @found.rule.term_after(position, @recent) else fail Undetermined { position }
+  proof recurrence.older_terms_are_ignored(
+    @found.rule, position, @history.terms, @recent.size, term,
+  )
+  @history = proof_only(History { terms: @history.terms + [term] })
   _ = @recent.remove(0)
   @recent.push(term)
   @last_position = position
 }
 
-pub type Forecast { runners: List<Runner> }
+fn Runner.term_at(edit self, position: Int) -> Fraction {
+  proved require is_in_strand(@found, position)
+  claim @found == old @found
+  claim if succeeds { reaches(@found, position, result) }
+  claim if fails Undetermined { position: stop } { is_blocked(@found, position, stop) }
+
+  if position < @last_position { panic("positions are asked for in rising order") }
+  while @last_position < position {
+    invariant @found == old @found and @last_position <= position
+
+    @advance()
+  }
+
+  @recent[@found.rule.order()]
+}
+
+pub type Forecast { pub readonly answer: ProofOnly<Answer>, first: Runner, second: Runner? }
+  claim covers_every_position(@answer)
+  claim match @answer {
+    :single(found) => @first.found == found and @second is none
+    :woven(first, second) =>
+      @first.found == first and @second is some(runner) and runner.found == second
+  }
 
 pub fn Forecast.new(answer: Answer) -> Forecast {
+  proved require covers_every_position(answer)
+  claim result.answer == answer
+
   match answer {
-    :single(found) => Forecast { runners: [Runner(found)] }
-    :woven(first, second) => Forecast { runners: [Runner(first), Runner(second)] }
+    :single(found) => Forecast { answer: proof_only(answer), first: Runner(found), second: none }
+    :woven(first, second) => Forecast {
+      answer: proof_only(answer),
+      first: Runner(first),
+      second: Runner(second),
+    }
   }
 }
 
 // Positions have to be asked for in rising order, and come after those of the given terms.
 pub fn Forecast.term_at(edit self, position: Int) -> Fraction {
-  edit runner = @runners.first_where(
-    each => position.floor_mod(each.step) == each.last_position.floor_mod(each.step)
-  ) else panic("every position is in a strand")
-  if position < runner.last_position { panic("positions are asked for in rising order") }
-  while runner.last_position < position { runner.advance() }
-  runner.recent[runner.rule.order()]
+  claim @answer == old @answer
+  claim if succeeds { reaches(rule_for(@answer, position), position, result) }
+  claim if fails Undetermined { position: stop } {
+    is_blocked(rule_for(@answer, position), position, stop)
+  }
+
+  if edit @second is some(second) and (position - second.last_position) % 2 == 0 {
+    return second.term_at(position)
+  }
+
+  @first.term_at(position)
 }

@@ -2,7 +2,8 @@
 import cli
 import io
 import system
-import ./forecast { Forecast }
+import ./forecast { Forecast, covers_every_position, is_blocked, reaches, rule_for }
+import ./fraction { Fraction }
 import ./input
 import ./report
 import ./search { Answer }
@@ -49,6 +50,8 @@ fn complain(exit_code: u8, message: Str) -> u8 {
 
 // Prints the requested terms in order of position, each just once.
 fn print_later_terms(answer: Answer, next_position: Int, options: Options) -> u8 {
+  proved require covers_every_position(answer)
+
   var forecast = Forecast(answer), is_complete = true
   end = next_position + options.next
   for position in next_position..end {
@@ -66,6 +69,20 @@ fn print_later_terms(answer: Answer, next_position: Int, options: Options) -> u8
 
 // Returns false if the rule doesn't give the term.
 fn print_term(edit forecast: Forecast, position: Int) -> Bool {
+  claim forecast.answer == old forecast.answer
+  claim if result {
+    any term: Fraction {
+      reaches(rule_for(forecast.answer, position), position, term)
+        and io.printed() == "a({position}) = {term}\n"
+    }
+  } else {
+    any stop: Int {
+      is_blocked(rule_for(forecast.answer, position), position, stop)
+        and io.printed()
+          == "a({position}) isn't predicted: the rule divides by zero at n = {stop}\n"
+    }
+  }
+
   term = forecast.term_at(position) catch stop {
     Console.print("a({position}) isn't predicted: the rule divides by zero at n = {stop.position}")
     return false
@@ -76,6 +93,15 @@ fn print_term(edit forecast: Forecast, position: Int) -> Bool {
 }
 
 fn run(sequence: Sequence, options: Options) -> u8 {
+  proved require sequence.step == 1
+
+  // A term is predicted only by the answer that the search found, and that the report states.
+  claim before print_term(forecast, _) {
+    any search.search(searched, _) returned :found(answer) {
+      searched == sequence and forecast.answer == answer and report.answer_found(answer) called
+    }
+  }
+
   term_count = sequence.terms.size
   next_position = sequence.position(term_count)
   if options.at.any(position => position < next_position) {
