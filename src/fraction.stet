@@ -4,6 +4,39 @@ import big { Integer }
 // Always in lowest terms with a positive denominator, so `==` compares values.
 pub type Fraction { pub readonly numerator: Integer, pub readonly denominator: Integer }
   claim @denominator.value() > 0
+  claim if gcd_is_greatest() { is_lowest(@numerator.value(), @denominator.value()) }
+
+// Unlike an Int in an `every`, this can be any size.
+pub spec data Factor { value: Int }
+
+pub spec fn is_common_factor(factor: Int, a: Int, b: Int) -> Bool {
+  factor > 0 and a % factor == 0 and b % factor == 0
+}
+
+pub spec fn is_lowest(numerator: Int, denominator: Int) -> Bool {
+  every factor: Factor {
+    if is_common_factor(factor.value, numerator, denominator) { factor.value == 1 }
+  }
+}
+
+// The library doesn't prove this of its gcd, so it's tested here. A proved Euclid's algorithm is
+// some seven times slower, and reducing takes most of the time in a long forecast of fractions.
+pub spec fn gcd_is_greatest() -> Bool {
+  every a: Integer, b: Integer, factor: Factor {
+    if b.value() != 0 and is_common_factor(factor.value, a.value(), b.value()) {
+      if gcd(a, b) returns common { factor.value <= common.value() }
+    }
+  }
+}
+
+// A factor that was left after dividing by `common` would make a greater one.
+proof fn factors_multiply(top: Int, bottom: Int, common: Int, factor: Int) {
+  require common > 0, is_common_factor(factor, top, bottom)
+  claim is_common_factor(factor * common, top * common, bottom * common)
+
+  prove top * common == (top / factor) * (factor * common)
+  prove bottom * common == (bottom / factor) * (factor * common)
+}
 
 Fraction is Equal
 
@@ -26,6 +59,17 @@ pub fn Fraction.of(numerator: Integer, denominator: Integer) -> Fraction? {
   common = gcd(numerator, denominator)
   top = divide_exactly(numerator, common)
   bottom = divide_exactly(denominator, common)
+  prove every factor: Factor {
+    if gcd_is_greatest() and is_common_factor(factor.value, top.value(), bottom.value()) {
+      factor.value == 1
+    }
+  } by {
+    factors_multiply(top.value(), bottom.value(), common.value(), factor.value)
+    spec greater = Factor { value: factor.value * common.value() }
+    prove is_common_factor(greater.value, numerator.value(), denominator.value())
+    prove greater.value <= common.value()
+  }
+
   if bottom.negative {
     return Fraction { numerator: top.neg(), denominator: bottom.neg() }
   }
