@@ -79,14 +79,36 @@ pub fn Fraction.of(numerator: Integer, denominator: Integer) -> Fraction? {
 
 // Reads an integer such as -12, or a fraction such as -3/4.
 pub fn Fraction.parse(text: Str) -> Fraction? {
-  (top, bottom) = text.cut('/')
-  numerator = try Integer.parse_decimal(top, max_digits: top.size)
-  digits = bottom else return Fraction.whole(numerator)
+  // A number that's written plainly is read as just that number, however long it is.
+  claim every written: Integer {
+    if text == signed_decimal(written.value()) {
+      result is some(term) and term.numerator == written and term.denominator.value() == 1
+    }
+  }
+
+  claim every top: Integer, bottom: big.Nat {
+    if text == signed_decimal(top.value()) + "/" + decimal(bottom.value()) {
+      if result is some(term) {
+        bottom.value() != 0
+          and term.numerator.value() * bottom.value() == top.value() * term.denominator.value()
+      } else {
+        bottom.value() == 0
+      }
+    }
+  }
+
+  (before, after) = text.cut('/')
+  numerator = try Integer.parse_decimal(before, max_digits: before.size)
+  digits = after else return Fraction.whole(numerator)
   Fraction.of(numerator, (try big.Nat.parse_decimal(digits, max_digits: digits.size)).to_integer())
 }
 
 pub Fraction is Shown {
   fn text(self) -> Text {
+    claim result
+      == signed_decimal(@numerator.value())
+        + if @denominator.value() == 1 { "" } else { "/" + decimal(@denominator.value()) }
+
     if @denominator.to_int() == 1 { "{@numerator}" } else { "{@numerator}/{@denominator}" }
   }
 }

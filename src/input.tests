@@ -11,3 +11,25 @@ expect parse_terms("1 2, ,4") fails :missing_term(2)
 expect parse_terms(",1") fails :missing_term(0)
 expect parse_terms("1 0.333") fails :not_a_term("0.333")
 expect parse_terms("1, 2, ...") fails :not_a_term("...")
+
+table Separator | text: Str {
+  space         | " "
+  tab           | "\t"
+  line          | "\r\n"
+  comma         | ","
+  loose_comma   | " ,\n "
+}
+
+test "no term is lost, split or moved, whatever separates them" (entries: List<(Int, Separator)>) {
+  text = entries.map(((number, separator)) => "{number}{separator.text}").join("")
+  expect reread(text) == entries.map(((number, _)) => "{number}").join(" ")
+}
+
+test "a word that only looks like a number is refused, and never partly read" {
+  word =
+    each("1_000", "0x10", "2^5", "5!", "1-2", "--5", "+-5", "-", "/2", "1/+2", "1;2", "−5", "٣")
+  expect parse_terms("7 {word} 8") fails :not_a_term(word)
+}
+
+// Some countries group digits with a space that doesn't break.
+expect parse_terms("1\u{a0}000") fails :not_a_term(_)
