@@ -11,6 +11,12 @@ pub data Shape { order: Size, degree: Size }
 // How many coefficients it has, counting those on the left side. Fewer is simpler.
 pub fn Shape.size(self) -> Int { (@order + 1) * (@degree + 1) }
 
+pub spec fn has_shape(rule: Recurrence, shape: Shape) -> Bool {
+  rule.multipliers.size == shape.order
+    and rule.lead.coefficients.size == shape.degree + 1
+    and every multiplier in rule.multipliers { multiplier.coefficients.size == shape.degree + 1 }
+}
+
 // The rules of one shape that the terms bear out, whose equation holds from the index `holds_from`
 // to the last term. Up to scale there's seldom more than one.
 pub data Fit { shape: Shape, holds_from: Size, rules: List<Recurrence> }
@@ -24,6 +30,8 @@ pub type Vector = List<Integer>
 // Solutions count only once they've met an equation that they weren't adjusted for. Otherwise a
 // long rule could spend its coefficients on any terms at all, and be confirmed by a tail of zeros.
 pub fn fit(sequence: Sequence, shape: Shape) -> Fit {
+  claim every rule in result.rules { has_shape(rule, shape) }
+
   var solutions = unit_vectors(shape.size())
   var borne_out = List<Vector>(), borne_out_at = 0, is_adjusted = true
   var holds_from = sequence.terms.size
@@ -112,11 +120,15 @@ fn to_recurrence(
   shape: Shape,
   holds_from: Size,
 ) -> Recurrence {
+  require solution.size == shape.size()
+  claim has_shape(result, shape)
+
   width = shape.degree + 1
   highest = solution[..width].last_where(value => not value.is_zero())
   sign = if highest is some(value) and value.negative { -1 } else { 1 }
   lead = Polynomial { coefficients: solution[..width].map(value => value.mul_int(sign)) }
-  multipliers = solution[width..].chunks(width).map(part => {
+  multipliers = List.filled_by(shape.order, index => {
+    part = solution[(index + 1) * width..][..width]
     Polynomial { coefficients: part.map(value => value.mul_int(-sign)) }
   })
 

@@ -1,12 +1,12 @@
 // Proposes rules for the terms that it's given, which never include those held back.
-import ./fit { Fit, Shape }
+import ./fit { Fit, Shape, has_shape }
 import ./recurrence { Recurrence }
 import ./screen { Screen }
 import ./sequence { Sequence }
 
 pub type Fitter {
   pub readonly seen: Sequence,
-  latest_start: Size,
+  pub readonly latest_start: Size,
   screen: Screen,
   fitted: List<Fit> = [],
 }
@@ -51,8 +51,12 @@ pub fn highest_degree(fitting_count: Size) -> Size {
 }
 
 pub fn Fitter.propose(edit self, shape: Shape) -> List<Recurrence> {
-  claim @seen == old @seen
-  claim every rule in result { rule.start <= @seen.terms.size }
+  claim @seen == old @seen and @latest_start == old @latest_start
+  claim every rule in result {
+    has_shape(rule, shape)
+      and rule.start <= @latest_start
+      and rule.start + (shape.order + 1) * (shape.degree + 1) <= @seen.terms.size
+  }
 
   if @seen.terms.size < terms_to_fit(shape) { return [] }
   latest_start = min(@latest_start, @seen.terms.size - shape.size())

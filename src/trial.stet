@@ -1,7 +1,7 @@
 // Holds terms back from the fitter, and tests its proposals on them. A rule can be printed or used
 // to predict only as a `Confirmed`, which no other module can make.
 import ./cross_check { is_cross_checked }
-import ./fit { Shape }
+import ./fit { Shape, has_shape }
 import ./fitter { Fitter }
 import ./recurrence { Recurrence, reproduces }
 import ./sequence { Sequence }
@@ -16,6 +16,11 @@ pub type Confirmed {
   claim reproduces(@rule, @sequence, @sequence.terms.size)
   // There are spare terms, and none of them is excused as part of the starting point.
   claim @spare_count >= 1 and @rule.start <= @sequence.terms.size - @spare_count
+  // It gives at least half of the terms, and a fitted term for each of its coefficients.
+  claim 2 * (@sequence.terms.size - @rule.start) >= @sequence.terms.size
+  claim has_shape(@rule, @shape)
+  claim @rule.start + (@shape.order + 1) * (@shape.degree + 1)
+    <= @sequence.terms.size - @spare_count
 
 pub type Trial {
   pub readonly sequence: Sequence,
@@ -28,6 +33,7 @@ pub type Trial {
   claim 1 <= @spare_count <= @sequence.terms.size
   // The fitter has the terms before the spare ones, and no others.
   claim @fitter.seen.terms == @sequence.terms[..@sequence.terms.size - @spare_count]
+  claim @fitter.latest_start == @sequence.terms.size / 2
   claim if @confirmed is some(found) {
     found.sequence == @sequence and found.spare_count == @spare_count
   }
