@@ -151,7 +151,12 @@ fn expect_same_as_plain(whole: Sequence, spare_count: Size) {
   rules: List<Recurrence> = match search(whole, spare_count) {
     :found(:single(found)) => [found.rule]
     :found(:woven(first, second)) => [first.rule, second.rule]
-    :no_rule(_) | :too_few(_) => []
+    :no_rule(some(failed_at)) => {
+      // The report calls this a spare term.
+      expect whole.terms.size - spare_count <= failed_at - whole.first < whole.terms.size
+      []
+    }
+    :no_rule(none) | :too_few(_) => []
   }
 
   // The terms are here so that a failure shows them.

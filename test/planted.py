@@ -10,8 +10,8 @@ from fractions import Fraction
 LATER = 8
 RULE = re.compile(
     r"Rule: (.*) = (.*) for (n|even n|odd n) >= (-?\d+)\n"
-    r"(?:  Starting from (.*)\n)?(?:  After an irregular .*\n)?"
-    r"  Confirmed by (\d+) spare"
+    r"(?:  Starting from (.*)\n)?(?:  After an irregular opening of (.*)\n)?"
+    r"  Confirmed by (.*), held back from fitting"
 )
 
 
@@ -35,13 +35,23 @@ def plant(rng, positions, degree):
 
 def replay(rule, end):
     """Works out terms from nothing but a printed rule and its printed starting point."""
-    left, right, which, start, starting_point, _ = rule
+    left, right, which, start, starting_point, _, _ = rule
     assert which == "n" or int(start) % 2 == (which == "odd n")
     terms = values(starting_point)
     for n in range(int(start), end, 1 if which == "n" else 2):
         lead = eval(left.replace("^", "**"), {"n": n, "a": lambda _: Fraction(1)})
         terms[n] = eval(right.replace("^", "**"), {"n": n, "a": terms.__getitem__}) / lead
     return terms
+
+
+def span(text, step):
+    """Returns the positions in a text such as "3 terms, a(5) to a(7)", having checked their count."""
+    if not text:
+        return []
+    ends = [int(n) for n in re.findall(r"a\((-?\d+)\)", text)]
+    positions = range(ends[0], ends[-1] + 1, step)
+    assert len(positions) == int(text.split()[0]) and positions[-1] == ends[-1]
+    return list(positions)
 
 
 def printed_size(rule):
@@ -74,7 +84,10 @@ def check(seed):
             replayed |= replay(rule, end + LATER)
         assert all(term == truth[n] for n, term in replayed.items())
         assert all(n in replayed for n in range(first + count // 2 + 1, end + LATER))
-        assert sum(int(rule[5]) for rule in rules) == count // 5
+        opening = [n for rule in rules for n in span(rule[5], len(rules))]
+        assert sorted([*opening, *replayed]) == list(range(first, end + LATER))
+        spare = [n for rule in rules for n in span(rule[6], len(rules))]
+        assert sorted(spare) == list(range(end - count // 5, end))
 
         predicted = values("\n".join(run.stdout.splitlines()[-LATER:]))
         assert predicted == {n: truth[n] for n in range(end, end + LATER)}
