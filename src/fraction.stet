@@ -33,9 +33,6 @@ pub spec fn gcd_is_greatest() -> Bool {
 proof fn factors_multiply(top: Int, bottom: Int, common: Int, factor: Int) {
   require common > 0, is_common_factor(factor, top, bottom)
   claim is_common_factor(factor * common, top * common, bottom * common)
-
-  prove top * common == (top / factor) * (factor * common)
-  prove bottom * common == (bottom / factor) * (factor * common)
 }
 
 Fraction is Equal
@@ -65,9 +62,6 @@ pub fn Fraction.of(numerator: Integer, denominator: Integer) -> Fraction? {
     }
   } by {
     factors_multiply(top.value(), bottom.value(), common.value(), factor.value)
-    spec greater = Factor { value: factor.value * common.value() }
-    prove is_common_factor(greater.value, numerator.value(), denominator.value())
-    prove greater.value <= common.value()
   }
 
   if bottom.negative {

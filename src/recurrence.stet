@@ -80,25 +80,6 @@ pub proof fn older_terms_are_ignored(
   require rule.multipliers.size <= kept <= earlier.size
   claim determines(rule, n, earlier, term)
     == determines(rule, n, earlier[earlier.size - kept..], term)
-
-  sums_ignore_older_terms(rule.multipliers, n, earlier, kept, rule.multipliers.size)
-}
-
-proof fn sums_ignore_older_terms(
-  multipliers: [Polynomial],
-  n: Int,
-  earlier: [Fraction],
-  kept: Int,
-  count: Int,
-) {
-  require 0 <= count <= kept <= earlier.size
-  claim sum_denominator(earlier, count) == sum_denominator(earlier[earlier.size - kept..], count)
-  claim sum_numerator(multipliers, n, earlier, count)
-    == sum_numerator(multipliers, n, earlier[earlier.size - kept..], count)
-
-  if count > 0 {
-    sums_ignore_older_terms(multipliers, n, earlier, kept, count - 1)
-  }
 }
 
 // The equation solved for a(n), as a quotient that isn't reduced and whose divisor may be zero.
