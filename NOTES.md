@@ -6,6 +6,9 @@
   woven rule half of its strand's.
 - **May a second rule be tried after the first fails on the spare terms?** Yes. The spare terms only
   accept or reject a finished rule, and never change one.
+- **Does a tail of zeros confirm any rule that predicts it?** No. Almost any list could then be given
+  a rule of its own, so no coefficient may rest on a single term (see below). A true rule is refused
+  too if its sequence dies out before any term has checked it.
 - **Is a decimal such as 0.333 exact?** It may have been rounded, so it's refused. Write a fraction.
 
 ## Rules that must always hold

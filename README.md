@@ -44,19 +44,41 @@ that, polynomials in n. A confirmed rule is evidence, and not a proof that the p
 
 Thirty terms take an instant, and a thousand usually take about a second. Hundreds of terms can take
 minutes or more if their rule is very long, or if they nearly follow many long rules, as the
-Thue–Morse sequence does. Then give it just the first hundred.
+Thue–Morse sequence does, or a list with no rule in which every other term is zero. Then give it just
+the first hundred.
 
 ## What's proved, and what's tested
+The proofs are about runs that finish. None of them says that a rule will be found.
+
 Proved:
 - A rule that's found gives every term exactly from its starting point, and never divides by zero
   among them. Each proposed rule is checked against the terms, and it's that check that's proved.
+- It gives at least half of its sequence's terms, and a fitted term for each of its coefficients.
 - The terms that the fitter holds are just those before the spare ones. The rule gives every spare
   term, and their count is the one asked for. Woven strands cover all the terms, and each has a
   spare one.
-- The search ends with "too few" exactly when fewer than three terms are left for fitting.
-- Each step of a prediction solves the rule's equation, and a step fails exactly where the rule would
-  divide by zero. That reducing a fraction keeps its value is checked on every call.
+- The search ends with "too few" exactly when fewer than three terms are left for fitting. A term is
+  predicted only from the answer that the search found.
+- The line `a(N) = …` has the term that's reached at N by carrying the given terms on, by the rule
+  of N's strand. If the line says that a(N) isn't predicted, that rule does divide by zero at the
+  position that it names, which is in N's strand, after the given terms, and no later than N.
+- The limits on reach and on powers of n, in the list of what couldn't be tested, follow from the
+  formula that's printed below it. The wording and the rest of that list are only tested.
+- A term such as -12 or -3/4, with no plus sign or leading zeros, is read as just that number,
+  however long it is. A number is printed in the same form.
+- Fractions are in lowest terms, provided that the library's greatest common divisor is right, which
+  is only tested. That reducing a fraction keeps its value is checked on every call.
 
-Only tested: reading the terms, numbering their positions, that a rule is found and is the simplest,
-choosing the strand and the steps for a requested term, and all that's printed. test/planted.py
-plants rules, and works out the terms again in Python from the printed rule alone.
+Only tested:
+- That a rule is found and is the simplest, and that none of its coefficients rests on a single
+  term. On lists of up to 24 terms, the whole search is compared with src/plain_search.tests, which
+  has no shortcuts. One shortcut works modulo the prime 3141592661, so terms that are built from
+  that number can hide a rule. It can't produce a wrong one.
+- That the list of what couldn't be tested is true and whole. test/untested.py plants rules on both
+  sides of each limit.
+- How a rule, its opening and its spare terms are printed. test/planted.py plants rules, and works
+  out the terms again in Python from the printed rule alone.
+- That a rule starts just after it last divides by zero, and that a later stop is the first one.
+  test/poles.py plants such rules.
+- Splitting the input into terms, refusing what isn't one, numbering their positions, passing on
+  the options, which later terms are printed and in what order, and the exit codes.
