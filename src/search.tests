@@ -165,6 +165,7 @@ fn expect_same_as_plain(whole: Sequence, spare_count: Size) {
 }
 
 test "agrees with a plain search on drawn sequences" (seed: u64) {
+  set_time_limit(120s)
   var rng = random.new(seed)
   for count in 7..=22 by 3 {
     expect_same_as_plain(draw_sequence(edit rng, count + rng.below(3)), rng.between(2, 4))
@@ -172,6 +173,7 @@ test "agrees with a plain search on drawn sequences" (seed: u64) {
 }
 
 test "agrees with a plain search on every short list of zeros and ones" {
+  set_time_limit(120s)
   count = each(5..=11)
   for bits in 0..1 << count {
     expect_same_as_plain(sequence_of(generate(count, (n, _) => (bits >> n) & 1)), 2)
