@@ -43,6 +43,13 @@ test "input that isn't a list of exact terms is refused" with scenarios {
   })
 }
 
+test "nothing is predicted from terms that have commas between their thousands" with scenarios {
+  with_tool(() => {
+    ran = run_command("1,000 2,000 3,000 4,000 5,000 6,000 7,000 8,000 --next 1")
+    expect (ran.exit_code, ran.stdout) == (2, "")
+  })
+}
+
 test "states an irregular opening, with the positions and the spare terms that were asked for"
     with scenarios {
   with_tool(() => {
