@@ -33,3 +33,33 @@ test "a word that only looks like a number is refused, and never partly read" {
 
 // Some countries group digits with a space that doesn't break.
 expect parse_terms("1\u{a0}000") fails :not_a_term(_)
+
+// Dividing by a power of ten makes numbers of every length common.
+type Places = Int where 0 <= it <= 18
+data Drawn { number: Int, dropped: Places }
+
+fn Drawn.value(self) -> Int { @number / 10.pow(@dropped) }
+
+type SpacedTerms = List<(Drawn, Drawn?)> where it.size >= 2
+
+test "terms with commas between their thousands are never read as other terms" (
+  entries: SpacedTerms,
+) {
+  terms = entries.map(((top, bottom)) => {
+    if bottom is some(divisor) and divisor.value() > 0 {
+      "{top.value().with_commas()}/{divisor.value().with_commas()}"
+    } else {
+      top.value().with_commas()
+    }
+  })
+
+  meant = reread(terms.join(" ").replace(",", ""))
+  for separator in [" ", "\t", "\r\n", ", ", ",\n", " ,", " , "] {
+    read = reread(terms.join(separator)) catch _ {
+      expect terms.any(term => term.has(','))
+      continue
+    }
+
+    expect read == meant
+  }
+}
