@@ -39,4 +39,6 @@
   are each reported as not predicted.
 - Later terms are printed in order of position, once each. `--at` refuses a position that isn't
   after the given terms.
-- Two commas with no term between them are refused. A comma always separates terms, so 1,000 is two.
+- Two commas with no term between them are refused.
+- A list such as 512 1,024 2,048 is refused, since every comma between its digits could mark
+  thousands. If one of them couldn't, or no white space divides the list, they all separate terms.

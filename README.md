@@ -26,7 +26,8 @@ were held back. Build it with `stet build`, which writes tmp/main, and copy that
     Too few terms to test a rule, so nothing is predicted.
     With 3 held back, it takes at least 6 terms, and you gave 5.
 
-Terms are integers or fractions of any size, separated by white space or commas.
+Terms are integers or fractions of any size, separated by white space or commas. Write a thousand as
+1000, and not as 1,000.
 
 | Option | What it does |
 |-|-|

@@ -22,7 +22,36 @@ table Separator | text: Str {
 
 test "no term is lost, split or moved, whatever separates them" (entries: List<(Int, Separator)>) {
   text = entries.map(((number, separator)) => "{number}{separator.text}").join("")
-  expect reread(text) == entries.map(((number, _)) => "{number}").join(" ")
+  read = reread(text) catch :unclear_commas(_) {
+    // That's only right if another list would be written in just the same way.
+    words = text.words().map(word => word.trim_chars(",")).filter(word => word.has(','))
+    expect not words.is_empty() and words.all(word => word == regrouped(word))
+    return
+  }
+
+  expect read == entries.map(((number, _)) => "{number}").join(" ")
+}
+
+// Writes the word's digits as one number, with commas between its thousands.
+fn regrouped(word: Str) -> Text {
+  var number = word.replace(",", "")
+  var at = number.size - 3
+  while at > 0 and number[at - 1].is_digit() {
+    number.insert(at, ",")
+    at -= 3
+  }
+
+  number
+}
+
+test "commas separate terms unless they could all mark thousands" {
+  expect reread("55,89,\n144,233") == "55 89 144 233"
+  expect reread("100,200,300") == "100 200 300"
+  expect reread("1000,200 300") == "1000 200 300"
+  expect reread("1,-20 300") == "1 -20 300"
+  expect reread("1/2,100/3 4") == "1/2 100/3 4"
+  expect parse_terms("512, 1,024, 2,048") fails :unclear_commas("1,024")
+  expect parse_terms("100,200,\n300,400") fails :unclear_commas("100,200")
 }
 
 test "a word that only looks like a number is refused, and never partly read" {
