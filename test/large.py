@@ -12,7 +12,8 @@ if hasattr(sys, "set_int_max_str_digits"):
 
 def run(terms, *options):
     command = [os.environ["PROGRAM"], *options]
-    done = subprocess.run(command, input=" ".join(map(str, terms)), capture_output=True, text=True)
+    given = " ".join(map(str, terms))
+    done = subprocess.run(command, input=given, capture_output=True, text=True, timeout=30)
     return done.returncode, done.stdout.splitlines()
 
 
@@ -30,6 +31,13 @@ assert code == 1 and lines[1].endswith("the spare term a(999)."), lines
 rng = random.Random(1)
 code, lines = run(rng.randrange(10**30) for _ in range(1000))
 assert code == 1 and lines[0].startswith("No rule found"), lines
+
+partitions = [1] + [0] * 396
+for part in range(1, len(partitions)):
+    for n in range(part, len(partitions)):
+        partitions[n] += partitions[n - part]
+code, lines = run([0, 0, 0, *partitions])
+assert code == 1 and lines[1].startswith("With 80 held back"), lines
 
 # The screen can't work with powers of its own prime, so these go straight to exact fitting.
 for base in [10**6000 + 1, 3141592661]:
