@@ -50,6 +50,18 @@ pub fn highest_degree(fitting_count: Size) -> Size {
   max(fitting_count - 3, 0) / 2
 }
 
+// Estimates quickly the index from which a new rule of this shape would hold. It's none if the
+// shape isn't worth fitting.
+pub fn Fitter.likely_start(edit self, shape: Shape) -> Int? {
+  claim @seen == old @seen and @latest_start == old @latest_start
+
+  if @seen.terms.size < terms_to_fit(shape) { return none }
+  holds_from = @screen.holds_from(shape)
+  if holds_from > @latest_start_for(shape) { return none }
+  if @fitted.any(earlier => covers(earlier, shape, holds_from)) { return none }
+  holds_from
+}
+
 pub fn Fitter.propose(edit self, shape: Shape) -> List<Recurrence> {
   claim @seen == old @seen and @latest_start == old @latest_start
   claim every rule in result {
@@ -58,16 +70,14 @@ pub fn Fitter.propose(edit self, shape: Shape) -> List<Recurrence> {
       and rule.start + (shape.order + 1) * (shape.degree + 1) <= @seen.terms.size
   }
 
-  if @seen.terms.size < terms_to_fit(shape) { return [] }
-  latest_start = min(@latest_start, @seen.terms.size - shape.size())
-  holds_from = @screen.holds_from(shape)
-  if holds_from > latest_start or @fitted.any(earlier => covers(earlier, shape, holds_from)) {
-    return []
-  }
-
   found = fit.fit(@seen, shape)
   @fitted.push(found)
+  latest_start = @latest_start_for(shape)
   found.rules.filter(rule => rule.start <= latest_start)
+}
+
+fn Fitter.latest_start_for(self, shape: Shape) -> Int {
+  min(@latest_start, @seen.terms.size - shape.size())
 }
 
 // A rule also fits every shape that's longer and of higher degree. Unless such a shape explains

@@ -37,17 +37,31 @@ pub fn Screen.holds_from(edit self, shape: Shape) -> Int {
   require shape.order <= @term_count
 
   residues = @residues else return shape.order
-
-  // A sweep's cost grows with what's fixed, so the smaller half of the shape is fixed.
-  (family, growth, skipped) = if shape.degree <= shape.order {
-    (Family.of_degree(shape.degree), shape.order, shape.order)
-  } else {
-    (Family.of_order(shape.order), shape.degree, 0)
-  }
-
+  (family, growth, skipped) = place_of(shape)
   rows = @sweeps.get_or_insert_by(family, () => sweep(residues, family))
   last_met = rows.find_last_where(met => met.low <= growth < met.high) else return @term_count
   @term_count - (last_met + 1 - skipped)
+}
+
+// False only if no rule of this shape gives all the terms after the index `start`. The prime can't
+// make that wrong, since an exact solution in lowest terms is a solution modulo any prime.
+pub fn Screen.may_hold_after(edit self, shape: Shape, start: Int) -> Bool {
+  require shape.order <= start < @term_count
+
+  residues = @residues else return true
+  (family, growth, skipped) = place_of(shape)
+  rows = @sweeps.get_or_insert_by(family, () => sweep(residues, family))
+  rows[skipped + @term_count - 1 - start].low <= growth
+}
+
+// A shape's family, its growth there, and how many of the sweep's rows come before its equations.
+// A sweep's cost grows with what's fixed, so the smaller half of the shape is fixed.
+fn place_of(shape: Shape) -> (Family, Size, Size) {
+  if shape.degree <= shape.order {
+    (:of_degree(shape.degree), shape.order, shape.order)
+  } else {
+    (:of_order(shape.order), shape.degree, 0)
+  }
 }
 
 // A generator of the solutions: the least growth that it fits in, and its error in each row.

@@ -6,7 +6,9 @@ fn expect_same_as_fit(terms: Str) {
   for order in 0..=min(3, sequence.terms.size) {
     for degree in 0..=3 {
       shape = Shape { order, degree }
-      expect screen.holds_from(shape) == fit.fit(sequence, shape).holds_from
+      holds_from = fit.fit(sequence, shape).holds_from
+      expect screen.holds_from(shape) == holds_from
+      for start in holds_from..sequence.terms.size { expect screen.may_hold_after(shape, start) }
     }
   }
 }
@@ -37,7 +39,14 @@ test "agrees with exact fitting on any short list" (terms: Terms) {
   expect_same_as_fit(terms.map(term => term.text).join(" "))
 }
 
+test "a shape is ruled out just where it would have to give an irregular term" {
+  var screen = Screen(sequence_of("7 0 7 1 1 2 3 5 8 13 21").terms)
+  start = each(2..11)
+  expect screen.may_hold_after(Shape { order: 2, degree: 0 }, start) == (start >= 4)
+}
+
 test "terms that the prime would hide let every shape through" {
   var screen = Screen(sequence_of(each("5 {prime} 7 2", "5 1/{prime} 7 2")).terms)
   expect screen.holds_from(Shape { order: 1, degree: 0 }) == 1
+  expect screen.may_hold_after(Shape { order: 1, degree: 0 }, 1)
 }

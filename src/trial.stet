@@ -4,7 +4,11 @@ import ./cross_check { is_cross_checked }
 import ./fit { Shape, has_shape }
 import ./fitter { Fitter }
 import ./recurrence { Recurrence, reproduces }
+import ./screen { Screen }
 import ./sequence { Sequence }
+
+// With powers of n and many more coefficients than this, a chance fit takes minutes to work out.
+const max_size_to_explain = 64
 
 // A rule that has predicted the last `spare_count` terms of its sequence.
 pub type Confirmed {
@@ -26,6 +30,8 @@ pub type Trial {
   pub readonly sequence: Sequence,
   pub readonly spare_count: Size,
   fitter: Fitter,
+  // This has the spare terms too. It only rejects whole shapes, and the fitter never sees it.
+  screen: Screen,
   pub readonly confirmed: Confirmed? = none,
   // The position of the spare term that the first rejected proposal didn't give.
   pub readonly first_failure: Int? = none,
@@ -44,7 +50,8 @@ pub fn Trial.new(take sequence: Sequence, spare_count: Size) -> Trial {
   // With no bound on the opening, any list that ends in a few equal terms would have a rule.
   latest_start = sequence.terms.size / 2
   fitter = Fitter(sequence.prefix(sequence.terms.size - spare_count), latest_start)
-  Trial { sequence, spare_count, fitter }
+  screen = Screen(sequence.terms)
+  Trial { sequence, spare_count, fitter, screen }
 }
 
 // Tests the fitter's proposals of this shape on the spare terms, unless a rule is confirmed
@@ -53,6 +60,13 @@ pub fn Trial.attempt(edit self, shape: Shape) {
   claim @sequence == old @sequence and @spare_count == old @spare_count
 
   if @confirmed is not none { return }
+  start = @fitter.likely_start(shape) else return
+
+  // Zeros and repeats let hundreds of shapes fit by chance. One that's sure to miss a spare term is
+  // worth fitting only so that the report can name that term.
+  may_explain =
+    @first_failure is none and (shape.degree == 0 or shape.size() <= max_size_to_explain)
+  if not may_explain and not @screen.may_hold_after(shape, start) { return }
   for rule in @fitter.propose(shape) {
     if rule.first_miss(@sequence) is some(miss) {
       if @first_failure is none { @first_failure = @sequence.position(miss) }
