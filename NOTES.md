@@ -10,6 +10,13 @@
   a rule of its own, so no coefficient may rest on a single term (see below). A true rule is refused
   too if its sequence dies out before any term has checked it.
 - **Is a decimal such as 0.333 exact?** It may have been rounded, so it's refused. Write a fraction.
+- **Should other unclear lists be refused, as 1,000 2,000 is?** They aren't. Decimal commas, as in
+  0,5 1,5, and lines that each have a position and a term, are read as twice as many terms. They look
+  just like two sequences woven together.
+- **May the spare terms choose among rules that the fitted terms leave open?** Yes. Refusing such
+  rules should speed up long lists that are mostly zeros, but could lose some true ones.
+- **Should `--at` jump ahead when the multipliers are constant?** It doesn't, so the billionth square
+  takes minutes. A jump would need a proof of its own.
 
 ## Rules that must always hold
 1. The rule that I'm shown gives every one of my terms exactly, from its stated starting point.

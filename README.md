@@ -44,9 +44,10 @@ It looks for rules that add up multiples of earlier terms. The multipliers are c
 that, polynomials in n. A confirmed rule is evidence, and not a proof that the pattern goes on.
 
 Thirty terms take an instant, and a thousand usually take about a second. Hundreds of terms can take
-minutes or more if their rule is very long, or if they nearly follow many long rules, as the
-Thue–Morse sequence does, or a list with no rule in which every other term is zero. Then give it just
-the first hundred.
+minutes if their rule has powers of n and dozens of coefficients, if a very long rule fails at one
+spare term, or if they have no rule and half or more of them are zero. Then give it just the first
+hundred. `--at` works out every term on the way, so the millionth Fibonacci number takes about 40
+seconds.
 
 ## What's proved, and what's tested
 The proofs are about runs that finish. None of them says that a rule will be found.
@@ -55,9 +56,9 @@ Proved:
 - A rule that's found gives every term exactly from its starting point, and never divides by zero
   among them. Each proposed rule is checked against the terms, and it's that check that's proved.
 - It gives at least half of its sequence's terms, and a fitted term for each of its coefficients.
-- The terms that the fitter holds are just those before the spare ones. The rule gives every spare
+- The code that fits rules holds just the terms before the spare ones. The rule gives every spare
   term, and their count is the one asked for. Woven strands cover all the terms, and each has a
-  spare one.
+  spare one. Many rules may be tried on the same spare terms before one passes.
 - The search ends with "too few" exactly when fewer than three terms are left for fitting. A term is
   predicted only from the answer that the search found.
 - The line `a(N) = …` has the term that's reached at N by carrying the given terms on, by the rule
@@ -77,6 +78,8 @@ Only tested:
   that number can hide a rule. It can't produce a wrong one.
 - That the list of what couldn't be tested is true and whole. test/untested.py plants rules on both
   sides of each limit.
+- That long rules are found, and that long lists with zeros or repeats are answered in seconds.
+  test/near_misses.py draws some of each.
 - How a rule, its opening and its spare terms are printed. test/planted.py plants rules, and works
   out the terms again in Python from the printed rule alone.
 - That a rule starts just after it last divides by zero, and that a later stop is the first one.
