@@ -1,22 +1,7 @@
 # Notes
 
 ## Open questions about the spec
-- **How long may an irregular opening be?** The spec doesn't say. With no bound, any list that ends
-  in a few equal terms would have a rule. So a rule has to give at least half of the terms, and a
-  woven rule half of its strand's.
-- **May a second rule be tried after the first fails on the spare terms?** Yes. The spare terms only
-  accept or reject a finished rule, and never change one.
-- **Does a tail of zeros confirm any rule that predicts it?** No. Almost any list could then be given
-  a rule of its own, so no coefficient may rest on a single term (see below). A true rule is refused
-  too if its sequence dies out before any term has checked it.
-- **Is a decimal such as 0.333 exact?** It may have been rounded, so it's refused. Write a fraction.
-- **Should other unclear lists be refused, as 1,000 2,000 is?** They aren't. Decimal commas, as in
-  0,5 1,5, and lines that each have a position and a term, are read as twice as many terms. They look
-  just like two sequences woven together.
-- **May the spare terms choose among rules that the fitted terms leave open?** Yes. Refusing such
-  rules should speed up long lists that are mostly zeros, but could lose some true ones.
-- **Should `--at` jump ahead when the multipliers are constant?** It doesn't, so the billionth square
-  takes minutes. A jump would need a proof of its own.
+None.
 
 ## Rules that must always hold
 1. The rule that I'm shown gives every one of my terms exactly, from its stated starting point.
@@ -27,6 +12,10 @@
 6. My terms are read exactly as I wrote them, however large, or else refused.
 
 ## Other rules
+- A rule has to give at least half of the terms, and a woven rule half of its strand's. With no bound
+  on the opening, any list that ends in a few equal terms would have a rule.
+- The spare terms may accept or reject any number of rules, provided that each was worked out in full
+  from the fitted terms alone. They never change one.
 - Within a kind of multiplier, the simplest rule has the fewest coefficients, counting zeros:
   (terms reached back + 1) × (highest power of n + 1). On a tie, it's the one that reaches back less.
 - A woven pair has the coefficients of both its rules, and loses a tie with a single rule. It counts
@@ -36,17 +25,19 @@
   without having been adjusted for it. So Fibonacci's rule takes five terms, and three spare.
 - No coefficient may rest on a single term. With any one of the terms that a rule gives left out, the
   others, spare ones included, still have to fix its nonzero coefficients. So zeros or repeats alone
-  confirm no rule about the terms between them.
+  confirm no rule about the terms between them, and a true rule is refused too if its sequence dies
+  out before any term has checked it.
 - A rule starts after the last given position at which it would divide by zero. The terms before its
   starting point are called the irregular opening.
 - When no rule is found, the command lists every kind of rule that there were too few terms to test,
   by reach, power of n, strand and opening, and says how many terms a rule takes. If a single rule
-  fitted and then failed, it names the spare term, but not the rule. It may leave that out for a
-  rule with powers of n and more than 64 coefficients.
+  fitted and then failed, it names the spare term, but not the rule, which may be a chance fit. It
+  may leave that out for a rule with powers of n and more than 64 coefficients.
 - Where a rule would divide by zero at a later position, that term and those after it in its strand
   are each reported as not predicted.
 - Later terms are printed in order of position, once each. `--at` refuses a position that isn't
   after the given terms.
+- A decimal such as 0.333 is refused, since it may have been rounded.
 - Two commas with no term between them are refused.
 - A list such as 512 1,024 2,048 is refused, since every comma between its digits could mark
   thousands. If one of them couldn't, or no white space divides the list, they all separate terms.
