@@ -51,6 +51,29 @@ test "nothing is predicted from terms that have commas between their thousands" 
   })
 }
 
+test "nothing is predicted from a table of positions and terms" with scenarios {
+  with_tool(() => {
+    expected = refusal(
+      "these look like positions and terms: give just the terms, with --first to number them"
+    )
+    var fibonacci = "", term = 0, next = 1
+    for n in 0..20 {
+      fibonacci.add("{n} {term}\n")
+      (term, next) = (next, term + next)
+    }
+
+    expect run_command("--at 50", input: fibonacci) == expected
+    expect run_command("--next 1", input: "2,1\r\n4,2\r\n\r\n6,5\r\n8,14\r\n10,42\r\n12,132\r\n")
+      == expected
+    expect run_command("--next 1", input: "1,2\n4,8\n16,32,64\n") == printed(0, """
+      Rule: a(n) = 2*a(n-1) for n >= 1
+        Starting from a(0) = 1
+        Confirmed by 3 spare terms, a(4) to a(6), held back from fitting
+      a(7) = 128
+      """)
+  })
+}
+
 test "states an irregular opening, with the positions and the spare terms that were asked for"
     with scenarios {
   with_tool(() => {
