@@ -92,3 +92,39 @@ test "terms with commas between their thousands are never read as other terms" (
     expect read == meant
   }
 }
+
+table Divider  | text: Str {
+  space        | " "
+  tab          | "\t"
+  comma        | ","
+  spaced_comma | " , "
+}
+
+table LineEnd | text: Str {
+  unix        | "\n"
+  windows     | "\r\n"
+  old_mac     | "\r"
+  comma       | ",\n"
+  blank_lines | " \n\n\t\r\n "
+}
+
+data Row { position: Drawn, divider: Divider, term: Drawn, end: LineEnd }
+type Rows = List<Row> where it.size >= 3
+
+fn Row.text(self) -> Text {
+  "{@position.value()}{@divider.text}{@term.value()}{@end.text}"
+}
+
+test "positions in a table are never read as terms" (rows: Rows) {
+  text = rows.map(row => row.text()).join("")
+  expect parse_terms(text) fails _
+  expect parse_terms(text.trim()) fails _
+}
+
+type Width = Int where 1 <= it <= 3
+
+test "lines that don't make a table are read as terms" (widths: List<Width>) {
+  if widths.size >= 3 and widths.all(width => width == 2) { return }
+  text = widths.map(width => "7 ".repeat(width)).join("\n")
+  expect parse_terms(text).size == widths.sum(width => width)
+}
