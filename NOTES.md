@@ -38,6 +38,8 @@ None.
 - Later terms are printed in order of position, once each. `--at` refuses a position that isn't
   after the given terms.
 - A decimal such as 0.333 is refused, since it may have been rounded.
+- A table is refused as one before any other complaint about its entries or commas. A carriage return
+  alone ends a line too.
 - Two commas with no term between them are refused.
 - A list such as 512 1,024 2,048 is refused, since every comma between its digits could mark
   thousands. If one of them couldn't, or no white space divides the list, they all separate terms.

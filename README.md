@@ -29,6 +29,10 @@ were held back. Build it with `stet build`, which writes tmp/main, and copy that
 Terms are integers or fractions of any size, separated by white space or commas. Write a thousand as
 1000, and not as 1,000.
 
+Input of three or more nonblank lines, each with exactly two entries, is refused, since it looks like
+a table of positions and terms. Give just the terms, with `--first` to number them. A table on one
+line is still read as separate terms.
+
 | Option | What it does |
 |-|-|
 | `-f`, `--file FILE` | Reads the terms from a file. With no terms and no file, it reads standard input |

@@ -1,11 +1,18 @@
 // Reads a list of terms from text.
 import ./fraction { Fraction }
 
-pub type InputError = not_a_term(Text) | missing_term(count_before: Size) | unclear_commas(Text)
+pub type InputError =
+  | not_a_term(Text)
+  | missing_term(count_before: Size)
+  | unclear_commas(Text)
+  | positions_and_terms
+
+const line_ends = ascii_set("\r\n")
 
 // Terms are separated by white space, a comma or both. Two commas with no term between them are
 // refused, because skipping the gap would put every later term at the wrong position.
 pub fn parse_terms(text: Str) -> List<Fraction> {
+  if is_table(text) { fail InputError.positions_and_terms }
   if word_with_thousands(text) is some(word) { fail InputError.unclear_commas(word) }
   var terms = List<Fraction>()
   entries = text.split(',').list()
@@ -17,6 +24,12 @@ pub fn parse_terms(text: Str) -> List<Fraction> {
   }
 
   terms
+}
+
+// Read as terms, a table's positions would be woven in with the real ones.
+fn is_table(text: Str) -> Bool {
+  lines = text.split_in(line_ends).filter(line => not line.is_blank())
+  lines.size >= 3 and lines.all(line => line.replace(",", " ").words().count() == 2)
 }
 
 // Returns the first word such as 1,024, if the whole list could be read with its commas marking
@@ -41,5 +54,7 @@ pub fn InputError.message(self) -> Text {
     :missing_term(count) => "term {count + 1} is missing: there's nothing before its comma"
     :unclear_commas(word) =>
       "\"{word}\" could be one term or several: remove its commas, or put a space after each"
+    :positions_and_terms =>
+      "these look like positions and terms: give just the terms, with --first to number them"
   }
 }

@@ -21,7 +21,23 @@ table Separator | text: Str {
 }
 
 test "no term is lost, split or moved, whatever separates them" (entries: List<(Int, Separator)>) {
+  expect_read_or_unclear(entries)
+}
+
+// Few drawn lists are unclear.
+test "six terms are read or rightly refused, with every choice of separators" {
+  for choice in 0..5.pow(6) {
+    expect_read_or_unclear(List.filled_by(6, i => (100 + i, Separator.all[choice / 5.pow(i) % 5])))
+  }
+}
+
+fn expect_read_or_unclear(entries: [(Int, Separator)]) {
   text = entries.map(((number, separator)) => "{number}{separator.text}").join("")
+  if is_in_pairs(entries.map(((_, separator)) => separator)) {
+    expect parse_terms(text) fails :positions_and_terms
+    return
+  }
+
   read = reread(text) catch :unclear_commas(_) {
     // That's only right if another list would be written in just the same way.
     words = text.words().map(word => word.trim_chars(",")).filter(word => word.has(','))
@@ -30,6 +46,15 @@ test "no term is lost, split or moved, whatever separates them" (entries: List<(
   }
 
   expect read == entries.map(((number, _)) => "{number}").join(" ")
+}
+
+// True if these separators, each after a term, make three or more lines of two terms.
+fn is_in_pairs(separators: [Separator]) -> Bool {
+  ends_line = separators.map(separator => separator.text.has('\n'))
+  pairs = ends_line.chunks(2).list()
+  pairs.size >= 3
+    and pairs.all(pair => pair.size == 2 and not pair[0])
+    and pairs[..pairs.size - 1].all(pair => pair[1])
 }
 
 // Writes the word's digits as one number, with commas between its thousands.
@@ -117,8 +142,13 @@ fn Row.text(self) -> Text {
 
 test "positions in a table are never read as terms" (rows: Rows) {
   text = rows.map(row => row.text()).join("")
-  expect parse_terms(text) fails _
-  expect parse_terms(text.trim()) fails _
+  expect parse_terms(text) fails :positions_and_terms
+  expect parse_terms(text.trim()) fails :positions_and_terms
+}
+
+test "a table is refused as one before any other complaint" {
+  text = each("1,000\n2,000\n3,000", "0,,1\n1,,2\n2,,4", "n a(n)\n0 1\n1 2")
+  expect parse_terms(text) fails :positions_and_terms
 }
 
 type Width = Int where 1 <= it <= 3
