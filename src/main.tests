@@ -51,6 +51,15 @@ test "nothing is predicted from terms that have commas between their thousands" 
   })
 }
 
+test "nothing is predicted from a term with a decimal comma" with scenarios {
+  with_tool(() => {
+    expect run_command("1,5 3 6 12 24 48 96 192 --next 1") == refusal(
+      `"1,5" could be one term or several: remove its commas, or put a space after each. `
+        + "If it's a decimal, write it as a fraction, such as 3/2"
+    )
+  })
+}
+
 test "nothing is predicted from a table of positions and terms" with scenarios {
   with_tool(() => {
     expected = refusal(
