@@ -158,3 +158,36 @@ test "lines that don't make a table are read as terms" (widths: List<Width>) {
   text = widths.map(width => "7 ".repeat(width)).join("\n")
   expect parse_terms(text).size == widths.sum(width => width)
 }
+
+table Sign | text: Str {
+  unsigned | ""
+  plus     | "+"
+  minus    | "-"
+}
+
+// The ways that someone might write one number.
+type Written = plain(Drawn) | thousands(Drawn) | decimal(Sign, whole: u32, places: u16)
+type WrittenTerms = List<Written> where it.size >= 2
+
+fn Written.text(self) -> Text {
+  match self {
+    :plain(number) => "{number.value()}"
+    :thousands(number) => number.value().with_commas()
+    :decimal(sign, whole, places) => "{sign.text}{whole},{places}"
+  }
+}
+
+test "a number with commas of either kind is never read as several terms" (numbers: WrittenTerms) {
+  words = numbers.map(number => number.text())
+  for separator in [" ", "\t", ", ", " ,", " , "] {
+    text = words.join(separator)
+    if words.first_where(word => word.has(',')) is some(first) {
+      expect parse_terms(text) fails :unclear_commas(first)
+    } else {
+      expect reread(text) == words.join(" ")
+    }
+  }
+
+  count = parse_terms(words.join("\n")).size catch _ { return }
+  expect count == words.size
+}
