@@ -41,5 +41,3 @@ None.
 - A table is refused as one before any other complaint about its entries or commas. A carriage return
   alone ends a line too.
 - Two commas with no term between them are refused.
-- A list such as 512 1,024 2,048 is refused, since every comma between its digits could mark
-  thousands. If one of them couldn't, or no white space divides the list, they all separate terms.

@@ -27,11 +27,14 @@ were held back. Build it with `stet build`, which writes tmp/main, and copy that
     With 3 held back, it takes at least 6 terms, and you gave 5.
 
 Terms are integers or fractions of any size, separated by white space or commas. Write a thousand as
-1000, and not as 1,000.
+1000, and not as 1,000, and one and a half as 3/2. Two kinds of list are refused as unclear:
+- Three or more nonblank lines, each with exactly two entries, look like a table of positions and
+  terms. Give just the terms, with `--first` to number them.
+- A list that white space divides is refused if it has words with a comma inside, and each of those
+  could be one number, with thousands commas (1,024) or a decimal comma (1,5). Commas at a word's
+  ends don't count, so `55,89, 144,233` is refused too. Put a space after each comma between terms.
 
-Input of three or more nonblank lines, each with exactly two entries, is refused, since it looks like
-a table of positions and terms. Give just the terms, with `--first` to number them. A table on one
-line is still read as separate terms.
+Nothing else is guessed at. A table on one line, or 16 384, is still read as separate terms.
 
 | Option | What it does |
 |-|-|

@@ -41,7 +41,7 @@ fn expect_read_or_unclear(entries: [(Int, Separator)]) {
   read = reread(text) catch :unclear_commas(_) {
     // That's only right if another list would be written in just the same way.
     words = text.words().map(word => word.trim_chars(",")).filter(word => word.has(','))
-    expect not words.is_empty() and words.all(word => word == regrouped(word))
+    expect not words.is_empty() and words.all(word => word == regrouped(word) or is_decimal(word))
     return
   }
 
@@ -57,6 +57,9 @@ fn is_in_pairs(separators: [Separator]) -> Bool {
     and pairs[..pairs.size - 1].all(pair => pair[1])
 }
 
+// For a word of integers and commas, as the tests above write them.
+fn is_decimal(word: Str) -> Bool { word.count(",") == 1 and not word.contains(",-") }
+
 // Writes the word's digits as one number, with commas between its thousands.
 fn regrouped(word: Str) -> Text {
   var number = word.replace(",", "")
@@ -69,10 +72,15 @@ fn regrouped(word: Str) -> Text {
   number
 }
 
-test "commas separate terms unless they could all mark thousands" {
-  expect reread("55,89,\n144,233") == "55 89 144 233"
+test "commas separate terms unless each word could be one number" {
+  expect parse_terms("55,89,\n144,233") fails :unclear_commas("55,89")
+  expect parse_terms("1000,200 300") fails :unclear_commas("1000,200")
+  expect reread("55,89,144,\n233,377") == "55 89 144 233 377"
+  expect reread("1,5") == "1 5"
+  expect reread("16 384") == "16 384"
+  expect reread("1,5/2 3") == "1 5/2 3"
   expect reread("100,200,300") == "100 200 300"
-  expect reread("1000,200 300") == "1000 200 300"
+  expect reread("1000,200,300 400") == "1000 200 300 400"
   expect reread("1,-20 300") == "1 -20 300"
   expect reread("1/2,100/3 4") == "1/2 100/3 4"
   expect parse_terms("512, 1,024, 2,048") fails :unclear_commas("1,024")

@@ -46,7 +46,8 @@ test "input that isn't a list of exact terms is refused" with scenarios {
 test "nothing is predicted from terms that have commas between their thousands" with scenarios {
   with_tool(() => {
     expect run_command("1,000 2,000 3,000 4,000 5,000 6,000 7,000 8,000 --next 1") == refusal(
-      `"1,000" could be one term or several: remove its commas, or put a space after each`
+      `"1,000" could be one term or several: remove its commas, or put a space after each. `
+        + "If it's a decimal, write it as a fraction, such as 3/2"
     )
   })
 }
