@@ -124,6 +124,18 @@ test "each woven sequence has its own rule, opening and spare terms" with scenar
   })
 }
 
+test "finds the rule of 1 + 3141592661^n" with scenarios {
+  with_tool(() => {
+    terms = List.filled_by(9, n => "{Integer.from_int(3_141_592_661).pow(n).add_int(1)}")
+    expect run_command("--next 1", input: terms[..8].join(" ")) == printed(0, """
+      Rule: a(n) = 3141592662*a(n-1) - 3141592661*a(n-2) for n >= 2
+        Starting from a(0) = 2, a(1) = 3141592662
+        Confirmed by 3 spare terms, a(5) to a(7), held back from fitting
+      a(8) = {terms[8]}
+      """)
+  })
+}
+
 test "says when there are too few terms" with scenarios {
   with_tool(() => {
     expect run_command("1 2 4 8 16 --next 1 --at 9") == printed(3, """
