@@ -1,8 +1,10 @@
+import big { Integer }
 import random
 import ./drawn { draw_sequence }
 import ./plain_search { plain_search }
 import ./recurrence { Recurrence }
 import ./samples { generate, sequence_of }
+import ./screen
 
 fn summarize(found: Confirmed) -> Text {
   "order {found.shape.order} degree {found.shape.degree} from {found.rule.start}"
@@ -194,4 +196,31 @@ test "agrees with a plain search wherever the shortest rule would divide by zero
 test "agrees with a plain search where a rule is only just borne out" {
   terms = each("-2 1 3 3 1 0 0 0 0", "-3 -10 -10 0 5 2 0 0 0 0 0", "-1 0 15 40 45 24 5 0 0 0 0 0")
   expect_same_as_plain(sequence_of(terms), 3)
+}
+
+// Just enough terms to test a rule that reaches back two, and whose coefficients are all next to
+// multiples of `number`. Modulo that number, they look like the terms of a simpler rule.
+fn disguised_terms(edit rng: random.Rng, number: Int) -> Text {
+  near = List.filled_by(5, _ => {
+    Integer.from_int(number).mul_int(rng.between(-2, 2)).add_int(rng.below(3))
+  })
+
+  degree = rng.below(2)
+  var terms = copy near[..2]
+  for n in 2..8 + 3 * degree {
+    multiplier = near[2].add(near[3].mul_int(degree * n))
+    terms.push(multiplier.mul(terms[n - 1]).add(near[4].mul(terms[n - 2])))
+  }
+
+  terms.map(term => "{term}").join(" ")
+}
+
+test "no number hides a rule, even one that a search has worked modulo" (seed: u64) {
+  set_time_limit(120s)
+  var rng = random.new(seed)
+  for number in [Int(screen.prime), 1_000_000_007, 2.pow(32), 2.pow(61) - 1] {
+    for _ in 0..5 {
+      expect_same_as_plain(sequence_of(disguised_terms(edit rng, number)), 3)
+    }
+  }
 }
