@@ -81,8 +81,9 @@ Proved:
 Only tested:
 - That a rule is found and is the simplest, and that none of its coefficients rests on a single
   term. On lists of up to 24 terms, the whole search is compared with src/plain_search.tests, which
-  has no shortcuts. One shortcut works modulo the prime 3141592661, so terms that are built from
-  that number can hide a rule. It can't produce a wrong one.
+  has no shortcuts. The shortcuts work modulo primes of 61 bits, which are drawn by a hash of the
+  terms, so no fixed number can hide a rule. A draw could still be unlucky, if that one of some
+  10^16 primes divides a number that matters. That can't produce a rule that misses a term.
 - That the list of what couldn't be tested is true and whole. test/untested.py plants rules on both
   sides of each limit.
 - That long rules are found, and that long lists with zeros or repeats are answered in seconds.

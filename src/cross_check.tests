@@ -5,7 +5,7 @@ import ./samples { polynomial_of, sequence_of }
 fn is_checked(lead: Int, multiplier: Int, terms: Str) -> Bool {
   multipliers: List<Polynomial> = [polynomial_of([0]), polynomial_of([multiplier])]
   rule = Recurrence { lead: polynomial_of([lead]), multipliers, start: 2 }
-  is_cross_checked(rule, Shape { order: 2, degree: 0 }, sequence_of(terms))
+  is_cross_checked(rule, Shape { order: 2, degree: 0 }, Reduced(sequence_of(terms)))
 }
 
 test is_checked {
@@ -16,7 +16,8 @@ test is_checked {
   1, 0, "3 1 0"        => true
 }
 
-test "a rule isn't refused because the prime hides its terms" {
-  terms = "{screen.prime} 0 {screen.prime} 0 {screen.prime}"
+test "a rule isn't refused because a prime hides its terms" {
+  prime = Reduced(sequence_of("1 0 1 0 1")).modulus.prime
+  terms = "{prime} 0 {prime} 0 {prime}"
   expect is_checked(1, 1, terms)
 }

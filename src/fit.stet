@@ -22,7 +22,7 @@ pub spec fn has_shape(rule: Recurrence, shape: Shape) -> Bool {
 pub data Fit { shape: Shape, holds_from: Size, rules: List<Recurrence> }
 
 // A value for each of a shape's coefficients: those that go with a(n), then with a(n-1), and so on.
-pub type Vector = List<Integer>
+type Vector = List<Integer>
 
 // Each term gives a linear equation in the coefficients. Taking them from the last term backward,
 // until one would leave no solution, finds the rule and the end of an irregular opening together.
@@ -58,14 +58,14 @@ pub fn fit(sequence: Sequence, shape: Shape) -> Fit {
 }
 
 // A basis of all the vectors of this size.
-pub fn unit_vectors(size: Size) -> List<Vector> {
+fn unit_vectors(size: Size) -> List<Vector> {
   List.filled_by(size, row => {
     List.filled_by(size, column => Integer.from_int(if row == column { 1 } else { 0 }))
   })
 }
 
 // What each coefficient is multiplied by at this index, with the denominators cleared.
-pub fn equation(sequence: Sequence, shape: Shape, index: Int) -> Vector {
+fn equation(sequence: Sequence, shape: Shape, index: Int) -> Vector {
   window = sequence.terms[index - shape.order..index + 1]
   var scale = Integer.from_int(1)
   for term in window {
@@ -100,13 +100,13 @@ fn narrow(edit solutions: List<Vector>, take errors: List<Integer>, at: Size) {
   }
 }
 
-pub fn dot(a: Vector, b: Vector) -> Integer {
+fn dot(a: Vector, b: Vector) -> Integer {
   var total = Integer.from_int(0)
   for index, value in a { total = total.add(value.mul(b[index])) }
   total
 }
 
-pub fn lowest_terms(vector: Vector) -> Vector {
+fn lowest_terms(vector: Vector) -> Vector {
   var common = Integer.from_int(0)
   for value in vector { common = gcd(common, value) }
   if common.is_zero() { return vector }

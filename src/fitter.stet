@@ -13,7 +13,7 @@ pub type Fitter {
 
 // It proposes only rules that start at the index `latest_start` or before.
 pub fn Fitter.new(take seen: Sequence, latest_start: Size) -> Fitter {
-  screen = Screen(seen.terms)
+  screen = Screen(seen)
   Fitter { seen, latest_start, screen }
 }
 

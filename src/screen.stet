@@ -5,14 +5,10 @@
 // One sweep covers a whole family of shapes: every order for one degree, or every degree for one
 // order. It's the iterative order basis algorithm of Beckermann and Labahn, keeping only the
 // errors.
-import big { Integer }
 import ./fit { Shape }
-import ./fraction { Fraction }
-
-// Its square fits in a u64, and it's obscure, so that no natural sequence is built from it.
-pub const prime: u64 = 3_141_592_661
-
-pub type Residue = u64 where it < prime
+import ./modular { Modulus, Residue }
+import ./reduced { Reduced }
+import ./sequence { Sequence }
 
 // Names what's fixed in a family. The other half of a shape is called its growth.
 type Family = of_degree(Size) | of_order(Size)
@@ -20,38 +16,32 @@ type Family = of_degree(Size) | of_order(Size)
 // For one equation, the growths in `low..high` have solutions that meet it without being adjusted.
 data Growths { low: Int, high: Int }
 
-pub type Screen {
-  term_count: Size,
-  // The last term comes first. This is none if the prime would hide a term.
-  residues: List<Residue>?,
-  sweeps: Map<Family, List<Growths>>,
-}
+pub type Screen { pub readonly reduced: Reduced, sweeps: Map<Family, List<Growths>> }
 
-pub fn Screen.new(terms: [Fraction]) -> Screen {
-  Screen { term_count: terms.size, residues: residues_backward(terms), sweeps: Map() }
+pub fn Screen.new(sequence: Sequence) -> Screen {
+  Screen { reduced: Reduced(sequence), sweeps: Map() }
 }
 
 // The `holds_from` that `fit` would find, unless the prime happens to divide one of its
-// determinants. A screen with no residues lets every shape through.
+// determinants.
 pub fn Screen.holds_from(edit self, shape: Shape) -> Int {
-  require shape.order <= @term_count
+  require shape.order <= @reduced.terms.size
 
-  residues = @residues else return shape.order
+  count = @reduced.terms.size
   (family, growth, skipped) = place_of(shape)
-  rows = @sweeps.get_or_insert_by(family, () => sweep(residues, family))
-  last_met = rows.find_last_where(met => met.low <= growth < met.high) else return @term_count
-  @term_count - (last_met + 1 - skipped)
+  rows = @sweeps.get_or_insert_by(family, () => sweep(@reduced, family))
+  last_met = rows.find_last_where(met => met.low <= growth < met.high) else return count
+  count - (last_met + 1 - skipped)
 }
 
 // False only if no rule of this shape gives all the terms after the index `start`. The prime can't
 // make that wrong, since an exact solution in lowest terms is a solution modulo any prime.
 pub fn Screen.may_hold_after(edit self, shape: Shape, start: Int) -> Bool {
-  require shape.order <= start < @term_count
+  require shape.order <= start < @reduced.terms.size
 
-  residues = @residues else return true
   (family, growth, skipped) = place_of(shape)
-  rows = @sweeps.get_or_insert_by(family, () => sweep(residues, family))
-  rows[skipped + @term_count - 1 - start].low <= growth
+  rows = @sweeps.get_or_insert_by(family, () => sweep(@reduced, family))
+  rows[skipped + @reduced.terms.size - 1 - start].low <= growth
 }
 
 // A shape's family, its growth there, and how many of the sweep's rows come before its equations.
@@ -67,7 +57,8 @@ fn place_of(shape: Shape) -> (Family, Size, Size) {
 // A generator of the solutions: the least growth that it fits in, and its error in each row.
 data Generator { growth: Int, errors: List<Residue> }
 
-fn generators(residues: [Residue], family: Family) -> List<Generator> {
+fn generators(reduced: Reduced, family: Family) -> List<Generator> {
+  residues = reduced.terms.reversed()
   count = residues.size
   match family {
     :of_order(order) => List.filled_by(order + 1, lag => Generator {
@@ -85,7 +76,7 @@ fn generators(residues: [Residue], family: Family) -> List<Generator> {
       var errors = copy residues
       for _ in 0..=degree {
         all.push(Generator { growth: 0, errors })
-        for row, edit error in errors { error = multiply(error, reduce(row)) }
+        for row, edit error in errors { error = reduced.modulus.multiply(error, Residue(row)) }
       }
 
       all
@@ -94,8 +85,9 @@ fn generators(residues: [Residue], family: Family) -> List<Generator> {
 }
 
 // Returns the growths that meet each row, from the last term backward.
-fn sweep(residues: [Residue], family: Family) -> List<Growths> {
-  var basis = generators(residues, family), rows = List<Growths>()
+fn sweep(reduced: Reduced, family: Family) -> List<Growths> {
+  modulus = reduced.modulus
+  var basis = generators(reduced, family), rows = List<Growths>()
   for row in 0..basis[0].errors.size {
     low = basis.map(each => each.growth).min() else panic("a family has a generator")
     at = basis.find_min_by(each => (each.errors[row] == 0, each.growth))
@@ -107,16 +99,16 @@ fn sweep(residues: [Residue], family: Family) -> List<Growths> {
 
     var pivot = basis.swap_remove(at)
     rows.push(Growths { low, high: pivot.growth })
-    scale = inverse(pivot.errors[row])
+    scale = modulus.inverse(pivot.errors[row])
     for edit other in basis {
-      subtract_multiple(
+      modulus.subtract_multiple(
         edit other.errors[row..],
         pivot.errors[row..],
-        multiply(other.errors[row], scale),
+        modulus.multiply(other.errors[row], scale),
       )
     }
 
-    pivot.grow(family, row)
+    pivot.grow(family, row, modulus)
     basis.push(pivot)
   }
 
@@ -125,7 +117,7 @@ fn sweep(residues: [Residue], family: Family) -> List<Growths> {
 
 // Clears a generator's error in this row, by reaching back one more term or by a factor that's zero
 // at the row's position.
-fn Generator.grow(edit self, family: Family, row: Size) {
+fn Generator.grow(edit self, family: Family, row: Size, modulus: Modulus) {
   @growth += 1
   match family {
     :of_degree(_) => {
@@ -133,47 +125,7 @@ fn Generator.grow(edit self, family: Family, row: Size) {
       @errors.insert(row, 0)
     }
     :of_order(_) => for distance, edit error in @errors[row..] {
-      error = multiply(error, reduce(distance))
+      error = modulus.multiply(error, Residue(distance))
     }
   }
-}
-
-fn subtract_multiple(edit errors: [Residue], others: [Residue], factor: Residue) {
-  require errors.size == others.size
-
-  if factor == 0 { return }
-  for index, edit error in errors { error = (error + (prime - factor) * others[index]) % prime }
-}
-
-fn residues_backward(terms: [Fraction]) -> List<Residue>? {
-  var residues = List<Residue>()
-  for term in reverse terms {
-    top = residue(term.numerator)
-    bottom = residue(term.denominator)
-    if bottom == 0 or (top == 0 and not term.numerator.is_zero()) { return none }
-    residues.push(multiply(top, inverse(bottom)))
-  }
-
-  residues
-}
-
-pub fn residue(number: Integer) -> Residue {
-  division = number.div_rem_floor(Integer.from_int(Int(prime))) else panic("the prime isn't zero")
-  division.remainder.magnitude.to_u64() else panic("a remainder is below the prime")
-}
-
-fn reduce(number: Size) -> Residue { u64(number) % prime }
-
-fn multiply(a: Residue, b: Residue) -> Residue { a * b % prime }
-
-// By Fermat's little theorem, this is `value` to the power `prime - 2`.
-fn inverse(value: Residue) -> Residue {
-  var product: Residue = 1, square = value, exponent = prime - 2
-  while exponent > 0 {
-    if exponent % 2 == 1 { product = multiply(product, square) }
-    square = multiply(square, square)
-    exponent /= 2
-  }
-
-  product
 }

@@ -2,7 +2,7 @@ import ./samples { sequence_of }
 
 fn expect_same_as_fit(terms: Str) {
   sequence = sequence_of(terms)
-  var screen = Screen(sequence.terms)
+  var screen = Screen(sequence)
   for order in 0..=min(3, sequence.terms.size) {
     for degree in 0..=3 {
       shape = Shape { order, degree }
@@ -40,13 +40,12 @@ test "agrees with exact fitting on any short list" (terms: Terms) {
 }
 
 test "a shape is ruled out just where it would have to give an irregular term" {
-  var screen = Screen(sequence_of("7 0 7 1 1 2 3 5 8 13 21").terms)
+  var screen = Screen(sequence_of("7 0 7 1 1 2 3 5 8 13 21"))
   start = each(2..11)
   expect screen.may_hold_after(Shape { order: 2, degree: 0 }, start) == (start >= 4)
 }
 
-test "terms that the prime would hide let every shape through" {
-  var screen = Screen(sequence_of(each("5 {prime} 7 2", "5 1/{prime} 7 2")).terms)
-  expect screen.holds_from(Shape { order: 1, degree: 0 }) == 1
-  expect screen.may_hold_after(Shape { order: 1, degree: 0 }, 1)
+test "agrees with exact fitting on terms that are built from another list's prime" {
+  prime = Screen(sequence_of("5 0 7 2")).reduced.modulus.prime
+  expect_same_as_fit(each("5 {prime} 7 2", "5 1/{prime} 7 2"))
 }

@@ -3,8 +3,8 @@ import random
 import ./drawn { draw_sequence }
 import ./plain_search { plain_search }
 import ./recurrence { Recurrence }
+import ./reduced { Reduced }
 import ./samples { generate, sequence_of }
-import ./screen
 
 fn summarize(found: Confirmed) -> Text {
   "order {found.shape.order} degree {found.shape.degree} from {found.rule.start}"
@@ -218,7 +218,8 @@ fn disguised_terms(edit rng: random.Rng, number: Int) -> Text {
 test "no number hides a rule, even one that a search has worked modulo" (seed: u64) {
   set_time_limit(120s)
   var rng = random.new(seed)
-  for number in [Int(screen.prime), 1_000_000_007, 2.pow(32), 2.pow(61) - 1] {
+  used = Int(Reduced(sequence_of("2 1 1 1 1")).modulus.prime)
+  for number in [used, 3_141_592_661, 1_000_000_007, 2.pow(32), 2.pow(61) - 1] {
     for _ in 0..5 {
       expect_same_as_plain(sequence_of(disguised_terms(edit rng, number)), 3)
     }

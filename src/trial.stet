@@ -50,7 +50,7 @@ pub fn Trial.new(take sequence: Sequence, spare_count: Size) -> Trial {
   // With no bound on the opening, any list that ends in a few equal terms would have a rule.
   latest_start = sequence.terms.size / 2
   fitter = Fitter(sequence.prefix(sequence.terms.size - spare_count), latest_start)
-  screen = Screen(sequence.terms)
+  screen = Screen(sequence)
   Trial { sequence, spare_count, fitter, screen }
 }
 
@@ -70,7 +70,7 @@ pub fn Trial.attempt(edit self, shape: Shape) {
   for rule in @fitter.propose(shape) {
     if rule.first_miss(@sequence) is some(miss) {
       if @first_failure is none { @first_failure = @sequence.position(miss) }
-    } else if is_cross_checked(rule, shape, @sequence) {
+    } else if is_cross_checked(rule, shape, @screen.reduced) {
       @confirmed = Confirmed { sequence: @sequence, rule, shape, spare_count: @spare_count }
       return
     }

@@ -1,0 +1,107 @@
+// Arithmetic modulo a prime of 61 bits, in which numbers never grow.
+import big { Integer }
+import random { Rng }
+
+// It's below its prime. Guarding that in the inner loops would slow a long search.
+pub type Residue = u64
+
+type Odd61 = u64 where 1 << 60 < it < 1 << 61
+
+// `reciprocal` is 2^123 / prime, which lets a product be reduced without dividing.
+pub type Modulus { pub readonly prime: Odd61, reciprocal: u64 }
+
+fn Modulus.new(prime: Odd61) -> Modulus {
+  Modulus { prime, reciprocal: u64(1 << 59).div_wide(0, prime).0 }
+}
+
+// Each of some 10^16 primes is equally likely.
+pub fn Modulus.draw(edit rng: Rng) -> Modulus {
+  loop {
+    candidate = Modulus((rng.next() >> 3) | (1 << 60) | 1)
+    if candidate.is_prime() { return candidate }
+  }
+}
+
+// The Miller-Rabin test, which no composite below 2^64 passes for all of these bases.
+fn Modulus.is_prime(self) -> Bool {
+  bases: [Residue; 12] = [2, 3, 5, 7, 11, 13, 17, 19, 23, 29, 31, 37]
+  bases.all(base => @prime % base != 0) and bases.all(base => @passes_for(base))
+}
+
+fn Modulus.passes_for(self, base: Residue) -> Bool {
+  twos = (@prime - 1).trailing_zeros()
+  var value = @power(base, (@prime - 1) >> twos)
+  if value == 1 { return true }
+  for _ in 0..twos {
+    if value == @prime - 1 { return true }
+    value = @multiply(value, value)
+  }
+
+  false
+}
+
+pub fn Modulus.add(self, a: Residue, b: Residue) -> Residue { @fold(a +% b) }
+
+pub fn Modulus.subtract(self, a: Residue, b: Residue) -> Residue { @fold(a +% @prime -% b) }
+
+// This is Barrett's method. The quotient is at most one too low, so the remainder fits in a u64.
+pub inline fn Modulus.multiply(self, a: Residue, b: Residue) -> Residue {
+  low = a *% b
+  quotient = ((a.mul_high(b) << 5) | (low >> 59)).mul_high(@reciprocal)
+  @fold(low -% quotient *% @prime)
+}
+
+// Reduces a number that's below twice the prime. Where the difference wraps, it's the larger one.
+fn Modulus.fold(self, number: u64) -> Residue { min(number, number -% @prime) }
+
+// By Fermat's little theorem, this is `value` to the power `prime - 2`.
+pub fn Modulus.inverse(self, value: Residue) -> Residue {
+  require value != 0
+
+  if value == 1 { 1 } else { @power(value, @prime - 2) }
+}
+
+fn Modulus.power(self, base: Residue, exponent: u64) -> Residue {
+  var product: Residue = 1, square = base, rest = exponent
+  while rest > 0 {
+    if rest % 2 == 1 { product = @multiply(product, square) }
+    square = @multiply(square, square)
+    rest /= 2
+  }
+
+  product
+}
+
+pub fn Modulus.of_int(self, number: Int) -> Residue { u64(number.floor_mod(Int(@prime))) }
+
+pub fn Modulus.of_integer(self, number: Integer) -> Residue {
+  var rest: Residue = 0
+  for limb in reverse number.magnitude.limbs { rest = rest.div_wide(limb, @prime).1 }
+  if number.negative { @subtract(0, rest) } else { rest }
+}
+
+pub fn unit_vector(size: Size, at: Size) -> List<Residue> {
+  List.filled_by(size, column => Residue(if column == at { 1 } else { 0 }))
+}
+
+pub fn Modulus.dot(self, a: [Residue], b: [Residue]) -> Residue {
+  require a.size == b.size
+
+  var total: Residue = 0
+  for index, value in a { total = @add(total, @multiply(value, b[index])) }
+  total
+}
+
+// Most of a search's time is spent here. With one factor for all the products, Shoup's method finds
+// each quotient, or one less, by a single multiplication.
+pub fn Modulus.subtract_multiple(self, edit values: [Residue], others: [Residue], factor: Residue) {
+  require values.size == others.size
+
+  if factor == 0 { return }
+  negated = @subtract(0, factor)
+  ratio = negated.div_wide(0, @prime).0
+  for index, edit value in values {
+    other = others[index]
+    value = @add(value, @fold(negated *% other -% ratio.mul_high(other) *% @prime))
+  }
+}

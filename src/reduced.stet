@@ -1,0 +1,66 @@
+// A sequence modulo a prime that's drawn for it.
+//
+// The terms look just the same modulo a prime as they do exactly, unless it happens to divide one
+// of their determinants. Any fixed prime does that for some plain list. So primes are drawn by a
+// hash of the terms: no list can be built to suit its own, and the same list always gets the same
+// ones.
+import random { Rng }
+import sha256
+import ./fit { Shape }
+import ./modular { Modulus, Residue }
+import ./sequence { Sequence }
+
+pub data Reduced { modulus: Modulus, positions: List<Residue>, terms: List<Residue> }
+  where positions.size == terms.size
+
+pub fn Reduced.new(sequence: Sequence) -> Reduced {
+  var rng = seeded_by(sequence)
+  Reduced.draw(sequence, edit rng)
+}
+
+fn seeded_by(sequence: Sequence) -> Rng {
+  var hash = sha256.Sha256()
+  hash.add("{sequence.first} {sequence.step}")
+  for term in sequence.terms {
+    for number in [term.numerator, term.denominator] {
+      hash.add(" {number.sign()} {number.magnitude.bit_length()} ")
+      hash.add(number.magnitude.bytes())
+    }
+  }
+
+  random.new(hash.digest().load_le64(0))
+}
+
+fn Reduced.draw(sequence: Sequence, edit rng: Rng) -> Reduced {
+  loop {
+    if Reduced.modulo(sequence, Modulus.draw(edit rng)) is some(reduced) { return reduced }
+  }
+}
+
+// Returns none if the prime divides a denominator.
+fn Reduced.modulo(sequence: Sequence, modulus: Modulus) -> Reduced? {
+  var terms = List<Residue>()
+  for term in sequence.terms {
+    bottom = modulus.of_integer(term.denominator)
+    if bottom == 0 { return none }
+    terms.push(modulus.multiply(modulus.of_integer(term.numerator), modulus.inverse(bottom)))
+  }
+
+  positions = List.filled_by(terms.size, index => modulus.of_int(sequence.position(index)))
+  Reduced { modulus, positions, terms }
+}
+
+// What each of a shape's coefficients is multiplied by at this index.
+pub fn Reduced.equation(self, shape: Shape, index: Int) -> List<Residue> {
+  var factors = List<Residue>()
+  for term in reverse @terms[index - shape.order..index + 1] {
+    factors.push(term)
+    var factor = term
+    for _ in 0..shape.degree {
+      factor = @modulus.multiply(factor, @positions[index])
+      factors.push(factor)
+    }
+  }
+
+  factors
+}
