@@ -3,7 +3,10 @@
 import hashlib
 import math
 import os
+import random
 import subprocess
+
+rng = random.Random(1)
 
 
 def run(terms):
@@ -38,3 +41,48 @@ assert digest(lines) == "6532764d56cfcda1", lines
 code, lines = run(term for ways in ways_to_make(200, range(1, 200)) for term in (ways, 0))
 assert code == 1 and lines[1].endswith("the spare term a(320)."), lines
 assert digest(lines) == "d80ad7eecc85a6f2", lines
+
+
+def draw(count):
+    return [rng.randrange(1, 10**9) for _ in range(count)]
+
+
+def plant(order, degree, count):
+    """Returns terms that follow a rule in which no coefficient is zero."""
+    multipliers = [draw(degree + 1) for _ in range(order)]
+    terms = draw(order)
+    for n in range(order, count):
+        at = lambda polynomial: sum(c * n**power for power, c in enumerate(polynomial))
+        terms.append(sum(at(m) * term for m, term in zip(multipliers, reversed(terms))))
+    return terms
+
+
+def with_slip(terms, at):
+    return [term + (n == at) for n, term in enumerate(terms)]
+
+
+# A long rule is found, whatever its shape, and a slip in a spare term rejects it.
+for order, degree in [(100, 0), (40, 2), (11, 11), (3, 35), (1, 70)]:
+    terms = plant(order, degree, 300)
+    code, lines = run(terms)
+    assert code == 0 and lines[0].endswith(f"a(n-{order}) for n >= {order}"), (order, degree)
+    for slip in [rng.randrange(240, 299), 299]:
+        code, lines = run(with_slip(terms, slip))
+        assert code == 1, (order, degree, slip)
+
+# Counts of change also follow many longer rules, which have powers of n.
+for _ in range(4):
+    parts, slip = [1, *rng.sample(range(2, 40), 4)], rng.randrange(590, 600)
+    code, lines = run(with_slip(ways_to_make(600, parts), slip))
+    assert code == 1 and lines[1].endswith(f"the spare term a({slip})."), (parts, lines)
+
+# Where most terms are zero, many long rules fit by chance, and some give the spare terms too.
+for gap in [2, 3, 5]:
+    for tail in [0, 100]:
+        terms = [0 if n % gap or n >= 400 - tail else term for n, term in enumerate(draw(400))]
+        code, lines = run(terms)
+        assert code == 1, (gap, tail, lines)
+
+for share in [0.05, 0.1, 0.3]:
+    code, lines = run(term if rng.random() < share else 0 for term in draw(400))
+    assert code == 1, (share, lines)
