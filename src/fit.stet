@@ -22,7 +22,7 @@ pub spec fn has_shape(rule: Recurrence, shape: Shape) -> Bool {
 pub data Fit { shape: Shape, holds_from: Size, rules: List<Recurrence> }
 
 // A value for each of a shape's coefficients: those that go with a(n), then with a(n-1), and so on.
-type Vector = List<Integer>
+pub type Vector = List<Integer>
 
 // Each term gives a linear equation in the coefficients. Taking them from the last term backward,
 // until one would leave no solution, finds the rule and the end of an irregular opening together.
@@ -65,7 +65,7 @@ fn unit_vectors(size: Size) -> List<Vector> {
 }
 
 // What each coefficient is multiplied by at this index, with the denominators cleared.
-fn equation(sequence: Sequence, shape: Shape, index: Int) -> Vector {
+pub fn equation(sequence: Sequence, shape: Shape, index: Int) -> Vector {
   window = sequence.terms[index - shape.order..index + 1]
   var scale = Integer.from_int(1)
   for term in window {
@@ -100,13 +100,13 @@ fn narrow(edit solutions: List<Vector>, take errors: List<Integer>, at: Size) {
   }
 }
 
-fn dot(a: Vector, b: Vector) -> Integer {
+pub fn dot(a: Vector, b: Vector) -> Integer {
   var total = Integer.from_int(0)
   for index, value in a { total = total.add(value.mul(b[index])) }
   total
 }
 
-fn lowest_terms(vector: Vector) -> Vector {
+pub fn lowest_terms(vector: Vector) -> Vector {
   var common = Integer.from_int(0)
   for value in vector { common = gcd(common, value) }
   if common.is_zero() { return vector }
@@ -114,7 +114,7 @@ fn lowest_terms(vector: Vector) -> Vector {
 }
 
 // Moves the earlier terms to the right side, and makes the lead's highest coefficient positive.
-fn to_recurrence(
+pub fn to_recurrence(
   solution: Vector,
   sequence: Sequence,
   shape: Shape,

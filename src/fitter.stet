@@ -1,8 +1,13 @@
 // Proposes rules for the terms that it's given, which never include those held back.
 import ./fit { Fit, Shape, has_shape }
+import ./long_fit { long_fit }
 import ./recurrence { Recurrence }
 import ./screen { Screen }
 import ./sequence { Sequence }
+
+// Exact elimination is the quicker way to find a few huge coefficients, which would take many
+// primes.
+const max_size_to_eliminate = 12
 
 pub type Fitter {
   pub readonly seen: Sequence,
@@ -70,7 +75,12 @@ pub fn Fitter.propose(edit self, shape: Shape) -> List<Recurrence> {
       and rule.start + (shape.order + 1) * (shape.degree + 1) <= @seen.terms.size
   }
 
-  found = fit.fit(@seen, shape)
+  found = if shape.size() <= max_size_to_eliminate {
+    fit.fit(@seen, shape)
+  } else {
+    long_fit(@seen, shape)
+  }
+
   @fitted.push(found)
   latest_start = @latest_start_for(shape)
   found.rules.filter(rule => rule.start <= latest_start)

@@ -80,6 +80,13 @@ pub fn Modulus.of_integer(self, number: Integer) -> Residue {
   if number.negative { @subtract(0, rest) } else { rest }
 }
 
+// A polynomial's value at n. Its constant comes first.
+pub fn Modulus.evaluate(self, coefficients: [Residue], n: Residue) -> Residue {
+  var total: Residue = 0
+  for coefficient in reverse coefficients { total = @add(@multiply(total, n), coefficient) }
+  total
+}
+
 pub fn unit_vector(size: Size, at: Size) -> List<Residue> {
   List.filled_by(size, column => Residue(if column == at { 1 } else { 0 }))
 }

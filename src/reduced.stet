@@ -14,11 +14,14 @@ pub data Reduced { modulus: Modulus, positions: List<Residue>, terms: List<Resid
   where positions.size == terms.size
 
 pub fn Reduced.new(sequence: Sequence) -> Reduced {
-  var rng = seeded_by(sequence)
-  Reduced.draw(sequence, edit rng)
+  var reductions = Reductions(sequence)
+  reductions.next()
 }
 
-fn seeded_by(sequence: Sequence) -> Rng {
+// A sequence modulo one prime after another.
+pub type Reductions { sequence: read Sequence, rng: Rng }
+
+pub fn Reductions.new(sequence: Sequence) -> Reductions {
   var hash = sha256.Sha256()
   hash.add("{sequence.first} {sequence.step}")
   for term in sequence.terms {
@@ -28,12 +31,12 @@ fn seeded_by(sequence: Sequence) -> Rng {
     }
   }
 
-  random.new(hash.digest().load_le64(0))
+  Reductions { sequence, rng: random.new(hash.digest().load_le64(0)) }
 }
 
-fn Reduced.draw(sequence: Sequence, edit rng: Rng) -> Reduced {
+pub fn Reductions.next(edit self) -> Reduced {
   loop {
-    if Reduced.modulo(sequence, Modulus.draw(edit rng)) is some(reduced) { return reduced }
+    if Reduced.modulo(@sequence, Modulus.draw(edit @rng)) is some(reduced) { return reduced }
   }
 }
 

@@ -39,6 +39,6 @@ for part in range(1, len(partitions)):
 code, lines = run([0, 0, 0, *partitions])
 assert code == 1 and lines[1].startswith("With 80 held back"), lines
 
-for base in [10**6000 + 1, 3141592661]:
+for base in [10**6000 + 1, 10**30000 + 1, 3141592661]:
     code, lines = run((base**n for n in range(10)), "--next", "1")
     assert code == 0 and lines[-1] == f"a(10) = {base**10}"
