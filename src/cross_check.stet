@@ -3,25 +3,31 @@
 // Predicting the spare terms isn't always enough. Between zeros, every other equation is 0 = 0
 // whatever the coefficients are, and so is each one in a tail of zeros. A long rule can then spend
 // its coefficients on any terms at all, and never be tested. Repeats can hide the same thing.
-import ./fit { Shape }
 import ./modular { Modulus, Residue, unit_vector }
-import ./recurrence { Recurrence }
 import ./reduced { Reduced }
+import ./sketch { Sketch }
 
 // True if, with any one of the terms that the rule gives left out, the equations of the others
 // still fix its coefficients. Those that are zero are taken as given, since no term chose them.
-pub fn is_cross_checked(rule: Recurrence, shape: Shape, sequence: Reduced) -> Bool {
+pub fn is_cross_checked(rule: Sketch, sequence: Reduced) -> Bool {
   modulus = sequence.modulus
-  columns = columns_in_use(rule)
+  columns = rule.columns_in_use()
+  equations = List.filled_by(sequence.terms.size - rule.start, offset => {
+    factors = sequence.equation(rule.shape, rule.start + offset)
+    columns.map(column => factors[column])
+  })
+
+  // Fixing them up to scale takes one equation fewer than there are coefficients, and another has
+  // to be left out. Most rules that a tail of zeros lets through fail this quick count.
+  telling_count = equations.count(factors => factors.any(factor => factor != 0))
+  if columns.size > 1 and telling_count < columns.size { return false }
 
   // A basis of the solutions so far. One of them is left when the rule is fixed up to scale.
   var solutions = List.filled_by(columns.size, at => unit_vector(columns.size, at))
 
   // For each equation that can't be spared yet, a vector that meets all the others, but not it.
   var rivals = List<List<Residue>>()
-  for index in rule.start..sequence.terms.size {
-    all_factors = sequence.equation(shape, index)
-    factors = columns.map(column => all_factors[column])
+  for factors in equations {
     if solutions.find_where(solution => modulus.dot(solution, factors) != 0) is some(at) {
       pivot = solutions.remove(at)
       cancel_errors(edit solutions, pivot, factors, modulus)
@@ -35,17 +41,6 @@ pub fn is_cross_checked(rule: Recurrence, shape: Shape, sequence: Reduced) -> Bo
   }
 
   false
-}
-
-// Where the coefficients that aren't zero stand in a `Vector`.
-fn columns_in_use(rule: Recurrence) -> List<Size> {
-  coefficients = rule.lead.coefficients + rule.multipliers.flat_map(each => each.coefficients)
-  var columns = List<Size>()
-  for column, coefficient in coefficients {
-    if not coefficient.is_zero() { columns.push(column) }
-  }
-
-  columns
 }
 
 // Mixes into each vector as much of `pivot` as makes it meet the equation.

@@ -1,5 +1,5 @@
 // Proposes rules for the terms that it's given, which never include those held back.
-import ./fit { Fit, Shape, has_shape }
+import ./fit { Shape, has_shape }
 import ./long_fit { long_fit }
 import ./recurrence { Recurrence }
 import ./screen { Screen }
@@ -9,12 +9,7 @@ import ./sequence { Sequence }
 // primes.
 const max_size_to_eliminate = 12
 
-pub type Fitter {
-  pub readonly seen: Sequence,
-  pub readonly latest_start: Size,
-  screen: Screen,
-  fitted: List<Fit> = [],
-}
+pub type Fitter { pub readonly seen: Sequence, pub readonly latest_start: Size, screen: Screen }
 
 // It proposes only rules that start at the index `latest_start` or before.
 pub fn Fitter.new(take seen: Sequence, latest_start: Size) -> Fitter {
@@ -55,7 +50,7 @@ pub fn highest_degree(fitting_count: Size) -> Size {
   max(fitting_count - 3, 0) / 2
 }
 
-// Estimates quickly the index from which a new rule of this shape would hold. It's none if the
+// Estimates quickly the index from which a rule of this shape would hold. It's none if the
 // shape isn't worth fitting.
 pub fn Fitter.likely_start(edit self, shape: Shape) -> Int? {
   claim @seen == old @seen and @latest_start == old @latest_start
@@ -63,12 +58,10 @@ pub fn Fitter.likely_start(edit self, shape: Shape) -> Int? {
   if @seen.terms.size < terms_to_fit(shape) { return none }
   holds_from = @screen.holds_from(shape)
   if holds_from > @latest_start_for(shape) { return none }
-  if @fitted.any(earlier => covers(earlier, shape, holds_from)) { return none }
   holds_from
 }
 
-pub fn Fitter.propose(edit self, shape: Shape) -> List<Recurrence> {
-  claim @seen == old @seen and @latest_start == old @latest_start
+pub fn Fitter.propose(self, shape: Shape) -> List<Recurrence> {
   claim every rule in result {
     has_shape(rule, shape)
       and rule.start <= @latest_start
@@ -81,19 +74,10 @@ pub fn Fitter.propose(edit self, shape: Shape) -> List<Recurrence> {
     long_fit(@seen, shape)
   }
 
-  @fitted.push(found)
   latest_start = @latest_start_for(shape)
   found.rules.filter(rule => rule.start <= latest_start)
 }
 
-fn Fitter.latest_start_for(self, shape: Shape) -> Int {
+pub fn Fitter.latest_start_for(self, shape: Shape) -> Int {
   min(@latest_start, @seen.terms.size - shape.size())
-}
-
-// A rule also fits every shape that's longer and of higher degree. Unless such a shape explains
-// more of the terms, fitting it would only find the same rule in disguise.
-fn covers(earlier: Fit, shape: Shape, holds_from: Int) -> Bool {
-  earlier.shape.order <= shape.order
-    and earlier.shape.degree <= shape.degree
-    and earlier.holds_from <= holds_from
 }

@@ -53,6 +53,12 @@ fn Reduced.modulo(sequence: Sequence, modulus: Modulus) -> Reduced? {
   Reduced { modulus, positions, terms }
 }
 
+pub fn Reduced.prefix(self, count: Size) -> Reduced {
+  require count <= @terms.size
+
+  Reduced { modulus: @modulus, positions: @positions[..count], terms: @terms[..count] }
+}
+
 // What each of a shape's coefficients is multiplied by at this index.
 pub fn Reduced.equation(self, shape: Shape, index: Int) -> List<Residue> {
   var factors = List<Residue>()

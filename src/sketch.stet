@@ -1,21 +1,29 @@
 // Fits a recurrence of one shape modulo a prime. That's quick, since no number grows.
 import ./fit { Shape }
 import ./modular { Modulus, Residue, unit_vector }
+import ./recurrence { Recurrence }
 import ./reduced { Reduced }
 
 // A rule modulo a prime, which gives the terms from the index `start` on. Its coefficients are laid
-// out as in `Reduced.equation`, and the last that isn't zero is 1.
+// out as in `Reduced.equation`.
 pub data Sketch { shape: Shape, coefficients: List<Residue>, start: Size }
 
-// The rules of one shape that the terms bear out, whose equation holds from the index `holds_from`
-// to the last term. Up to scale there's seldom more than one.
-pub data Sketches { holds_from: Size, rules: List<Sketch> }
+pub fn Sketch.of(rule: Recurrence, shape: Shape, modulus: Modulus) -> Sketch {
+  right = rule.multipliers.flat_map(each => each.coefficients.map(value => value.neg()))
+  coefficients = (rule.lead.coefficients + right).map(value => modulus.of_integer(value))
+  Sketch { shape, coefficients, start: rule.start }
+}
 
-// True if they differ only as the same rules do under two primes.
-pub fn Sketches.is_like(self, other: Sketches) -> Bool {
-  @holds_from == other.holds_from
-    and @rules.map(rule => (rule.start, rule.columns_in_use()))
-      == other.rules.map(rule => (rule.start, rule.columns_in_use()))
+// Returns the index of the first term from `from` on that the rule doesn't give.
+pub fn Sketch.first_miss(self, sequence: Reduced, from: Size) -> Size? {
+  modulus = sequence.modulus
+  for index in from..sequence.terms.size {
+    lead = modulus.evaluate(@coefficients[..@shape.degree + 1], sequence.positions[index])
+    error = modulus.dot(@coefficients, sequence.equation(@shape, index))
+    if lead == 0 or error != 0 { return index }
+  }
+
+  none
 }
 
 // Where the coefficients that aren't zero stand.
@@ -26,6 +34,18 @@ pub fn Sketch.columns_in_use(self) -> List<Size> {
   }
 
   columns
+}
+
+// The rules of one shape that the terms bear out, whose equation holds from the index `holds_from`
+// to the last term. Up to scale there's seldom more than one. Each one's last coefficient that
+// isn't zero is 1.
+pub data Sketches { holds_from: Size, rules: List<Sketch> }
+
+// True if they differ only as the same rules do under two primes.
+pub fn Sketches.is_like(self, other: Sketches) -> Bool {
+  @holds_from == other.holds_from
+    and @rules.map(rule => (rule.start, rule.columns_in_use()))
+      == other.rules.map(rule => (rule.start, rule.columns_in_use()))
 }
 
 // A solution with powers of n up to `degree`. It also stands for its multiples by powers of n, as

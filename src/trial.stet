@@ -6,6 +6,7 @@ import ./fitter { Fitter }
 import ./recurrence { Recurrence, reproduces }
 import ./screen { Screen }
 import ./sequence { Sequence }
+import ./sketch { Sketch, sketch }
 
 // With powers of n and many more coefficients than this, a chance fit takes minutes to work out.
 const max_size_to_explain = 64
@@ -26,12 +27,22 @@ pub type Confirmed {
   claim @rule.start + (@shape.order + 1) * (@shape.degree + 1)
     <= @sequence.terms.size - @spare_count
 
+// A shape that has been tried, and the index from which its equation held.
+data Tried { shape: Shape, holds_from: Int }
+
+// A rule also fits every shape that's longer and of higher degree. Unless such a shape explains
+// more of the terms, fitting it would only find the same rule in disguise.
+fn Tried.covers(self, shape: Shape, holds_from: Int) -> Bool {
+  @shape.order <= shape.order and @shape.degree <= shape.degree and @holds_from <= holds_from
+}
+
 pub type Trial {
   pub readonly sequence: Sequence,
   pub readonly spare_count: Size,
   fitter: Fitter,
   // This has the spare terms too. It only rejects whole shapes, and the fitter never sees it.
   screen: Screen,
+  tried: List<Tried> = [],
   pub readonly confirmed: Confirmed? = none,
   // The position of the spare term that the first rejected proposal didn't give.
   pub readonly first_failure: Int? = none,
@@ -61,16 +72,49 @@ pub fn Trial.attempt(edit self, shape: Shape) {
 
   if @confirmed is not none { return }
   start = @fitter.likely_start(shape) else return
+  if @tried.any(earlier => earlier.covers(shape, start)) { return }
 
   // Zeros and repeats let hundreds of shapes fit by chance. One that's sure to miss a spare term is
   // worth fitting only so that the report can name that term.
   may_explain =
     @first_failure is none and (shape.degree == 0 or shape.size() <= max_size_to_explain)
   if not may_explain and not @screen.may_hold_after(shape, start) { return }
+  @tried.push(Tried { shape, holds_from: start })
+  match @preview(shape) {
+    :promising => @confirm(shape)
+    :hopeless(first_miss) => if @first_failure is none {
+      @first_failure = first_miss.map(index => @sequence.position(index))
+    }
+  }
+}
+
+// If a hopeless shape has a rule that misses a spare term, this has the first one's index.
+type Prospect = promising | hopeless(first_miss: Size?)
+
+// Rehearses `confirm` modulo a prime. A rule that fits by chance has huge coefficients, which would
+// take minutes to work out exactly.
+fn Trial.preview(self, shape: Shape) -> Prospect {
+  whole = @screen.reduced
+  var first_miss: Size? = none
+  for rule in sketch(whole.prefix(@fitter.seen.terms.size), shape).rules {
+    if rule.start > @fitter.latest_start_for(shape) { continue }
+    if rule.first_miss(whole, from: @fitter.seen.terms.size) is some(miss) {
+      if first_miss is none { first_miss = miss }
+    } else if is_cross_checked(rule, whole) {
+      return :promising
+    }
+  }
+
+  :hopeless(first_miss)
+}
+
+fn Trial.confirm(edit self, shape: Shape) {
+  claim @sequence == old @sequence and @spare_count == old @spare_count
+
+  reduced = @screen.reduced
   for rule in @fitter.propose(shape) {
-    if rule.first_miss(@sequence) is some(miss) {
-      if @first_failure is none { @first_failure = @sequence.position(miss) }
-    } else if is_cross_checked(rule, shape, @screen.reduced) {
+    if rule.first_miss(@sequence) is none
+        and is_cross_checked(Sketch.of(rule, shape, reduced.modulus), reduced) {
       @confirmed = Confirmed { sequence: @sequence, rule, shape, spare_count: @spare_count }
       return
     }

@@ -5,6 +5,10 @@ import math
 import os
 import random
 import subprocess
+import sys
+
+if hasattr(sys, "set_int_max_str_digits"):
+    sys.set_int_max_str_digits(0)
 
 rng = random.Random(1)
 
