@@ -62,6 +62,13 @@ for order, degree in [(81, 0), (31, 1)]:
     code, lines = run([*plant(order, degree, 239), 1])
     assert code == 1 and lines[1].endswith("the spare term a(239)."), lines
 
+terms = [n for n in range(2, 138) if all(n % factor for factor in range(2, n))]
+for n in range(33, 150):
+    terms.append((n + 1) * terms[n - 33])
+terms[125] += 1
+code, lines = run(terms)
+assert code == 1 and lines[1].endswith("the spare term a(125)."), lines
+
 for kind in [opening_zeros, run_of_zeros, scattered_zeros, each_twice, thue_morse]:
     for _ in range(3):
         code, lines = run(kind(rng.randint(400, 600)))
