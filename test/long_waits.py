@@ -65,14 +65,22 @@ def with_slip(terms, at):
     return [term + (n == at) for n, term in enumerate(terms)]
 
 
-# A long rule is found, whatever its shape, and a slip in a spare term rejects it.
+# A long rule is found, whatever its shape, and a slip in a spare term is named.
 for order, degree in [(100, 0), (40, 2), (11, 11), (3, 35), (1, 70)]:
     terms = plant(order, degree, 300)
     code, lines = run(terms)
     assert code == 0 and lines[0].endswith(f"a(n-{order}) for n >= {order}"), (order, degree)
     for slip in [rng.randrange(240, 299), 299]:
         code, lines = run(with_slip(terms, slip))
-        assert code == 1, (order, degree, slip)
+        assert code == 1 and lines[1].endswith(f"the spare term a({slip})."), (order, degree, lines)
+
+# That holds for any shape that the fitted terms are enough to test, and for the first of two slips.
+for _ in range(20):
+    order = rng.randint(1, 50)
+    degree = rng.randint(0, (160 - order) // (order + 1) - 1)
+    slip, later = sorted(rng.sample(range(160, 200), 2))
+    code, lines = run(with_slip(with_slip(plant(order, degree, 200), slip), later))
+    assert code == 1 and lines[1].endswith(f"the spare term a({slip})."), (order, degree, lines)
 
 # Counts of change also follow many longer rules, which have powers of n.
 for _ in range(4):
