@@ -31,8 +31,8 @@ None.
   starting point are called the irregular opening.
 - When no rule is found, the command lists every kind of rule that there were too few terms to test,
   by reach, power of n, strand and opening, and says how many terms a rule takes. If a single rule
-  fitted and then failed, it names the spare term, but not the rule, which may be a chance fit. It
-  may leave that out for a rule with powers of n and more than 64 coefficients.
+  fitted and then failed, it names the spare term, but not the rule, which may be of any size, and
+  may be a chance fit.
 - Where a rule would divide by zero at a later position, that term and those after it in its strand
   are each reported as not predicted.
 - Later terms are printed in order of position, once each. `--at` refuses a position that isn't

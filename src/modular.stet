@@ -91,12 +91,18 @@ pub fn unit_vector(size: Size, at: Size) -> List<Residue> {
   List.filled_by(size, column => Residue(if column == at { 1 } else { 0 }))
 }
 
+// It adds up the two halves of each product, and reduces just once.
 pub fn Modulus.dot(self, a: [Residue], b: [Residue]) -> Residue {
   require a.size == b.size
 
-  var total: Residue = 0
-  for index, value in a { total = @add(total, @multiply(value, b[index])) }
-  total
+  var lows: i128 = 0, highs: i128 = 0
+  for index, value in a {
+    lows += value *% b[index]
+    highs += value.mul_high(b[index])
+  }
+
+  prime = i128(@prime)
+  u64((((highs % prime) << 64) + lows) % prime)
 }
 
 // Most of a search's time is spent here. With one factor for all the products, Shoup's method finds

@@ -27,6 +27,7 @@ test "arithmetic agrees with that of wider numbers" (seed: u64) {
         expect i128(modulus.add(a, b)) == (i128(a) + i128(b)) % prime
         expect i128(modulus.subtract(a, b)) == (i128(a) + prime - i128(b)) % prime
         expect i128(modulus.multiply(a, b)) == i128(a) * i128(b) % prime
+        expect modulus.dot([a; 100], [b; 100]) == modulus.multiply(modulus.multiply(a, b), 100)
         var row = copy values
         modulus.subtract_multiple(edit row, [b; 5], a)
         expect row == values.map(value => modulus.subtract(value, modulus.multiply(a, b)))

@@ -48,25 +48,21 @@ pub fn Sketches.is_like(self, other: Sketches) -> Bool {
       == other.rules.map(rule => (rule.start, rule.columns_in_use()))
 }
 
-// A solution with powers of n up to `degree`. It also stands for its multiples by powers of n, as
-// far as the shape has room for them, so there's at most one of these for each term in the
-// equation.
-data Generator { degree: Size, coefficients: List<Residue> }
+// A solution that also stands for its multiples by powers of n, as far as the shape has room for
+// them. Its constants come first, one for each term in the equation, then its coefficients of n,
+// and so on up to its own degree. So one of low degree is short, and quick to work with.
+type Generator = List<Residue>
 
 // Takes the equations just as `fit` does, and finds the same rules, unless the prime happens to
 // divide one of its determinants.
 pub fn sketch(sequence: Reduced, shape: Shape) -> Sketches {
   modulus = sequence.modulus
-  var solutions = List.filled_by(shape.order + 1, lag => Generator {
-    degree: 0,
-    coefficients: unit_vector(shape.size(), lag * (shape.degree + 1)),
-  })
-
+  var solutions = List.filled_by(shape.order + 1, lag => unit_vector(shape.order + 1, lag))
   var borne_out = List<Generator>(), borne_out_at = 0, is_adjusted = true
   var holds_from = sequence.terms.size
   for index in reverse shape.order..sequence.terms.size {
-    factors = sequence.equation(shape, index)
-    errors = solutions.map(solution => modulus.dot(solution.coefficients, factors))
+    factors = factors_by_power(sequence, shape, index)
+    errors = solutions.map(solution => modulus.dot(solution, factors[..solution.size]))
     if errors.any(error => error != 0) {
       narrow(edit solutions, errors, sequence.positions[index], shape, modulus)
       if solutions.is_empty() { break }
@@ -96,6 +92,16 @@ pub fn sketch(sequence: Reduced, shape: Shape) -> Sketches {
   Sketches { holds_from, rules }
 }
 
+// What each of a generator's coefficients is multiplied by at this index.
+fn factors_by_power(sequence: Reduced, shape: Shape, index: Int) -> List<Residue> {
+  var factors = sequence.terms[index - shape.order..index + 1].reversed()
+  for lower in 0..shape.size() - factors.size {
+    factors.push(sequence.modulus.multiply(factors[lower], sequence.positions[index]))
+  }
+
+  factors
+}
+
 // Narrows the solutions to those that also satisfy the equation at `position`, which they miss by
 // `errors`. One of lowest degree cancels the errors of the others, and then its own by a factor of
 // n - position, if there's room for that.
@@ -107,42 +113,42 @@ fn narrow(
   modulus: Modulus,
 ) {
   at = List
-      .filled_by(errors.size, index => (errors[index] == 0, solutions[index].degree))
+      .filled_by(errors.size, index => (errors[index] == 0, solutions[index].size))
       .find_min_by(rank => rank)
     else panic("some solution has an error")
   pivot = solutions.remove(at)
   scale = modulus.inverse(errors.remove(at))
   for index, edit other in solutions {
+    if errors[index] == 0 { continue }
     share = modulus.multiply(errors[index], scale)
-    modulus.subtract_multiple(edit other.coefficients, pivot.coefficients, share)
+    modulus.subtract_multiple(edit other[..pivot.size], pivot, share)
   }
 
-  if pivot.degree < shape.degree {
-    var coefficients = times_power(pivot.coefficients, 1)
-    modulus.subtract_multiple(edit coefficients, pivot.coefficients, position)
-    solutions.push(Generator { degree: pivot.degree + 1, coefficients })
+  if pivot.size < shape.size() {
+    var raised = List.filled(shape.order + 1, Residue(0)) + pivot
+    modulus.subtract_multiple(edit raised[..pivot.size], pivot, position)
+    solutions.push(raised)
   }
 }
 
-// Multiplies by n^power. Each multiplier has to have room for that.
-fn times_power(coefficients: [Residue], power: Size) -> List<Residue> {
-  var shifted = List.filled(power, Residue(0))
-  shifted.extend(coefficients[..coefficients.size - power])
-  shifted
+// The generator times each power of n that there's room for, laid out as in a `Sketch`.
+fn multiples(generator: Generator, shape: Shape) -> List<List<Residue>> {
+  lags = shape.order + 1
+  List.filled_by((shape.size() - generator.size) / lags + 1, power => {
+    var vector = List.filled(shape.size(), Residue(0))
+    for at, value in generator {
+      vector[at % lags * (shape.degree + 1) + at / lags + power] = value
+    }
+
+    vector
+  })
 }
 
 // The one basis of these solutions in which each vector ends in a 1, at a place where the others
-// have
-// 0. Those that end soonest come first. Being unique, it stands for the same rules under every
-//    prime.
+// are zero. Those that end soonest come first. Being unique, it stands for the same rules under
+// every prime.
 fn echelon_basis(solutions: [Generator], shape: Shape, modulus: Modulus) -> List<List<Residue>> {
-  var rest = solutions.flat_map(solution => {
-    List.filled_by(
-      shape.degree - solution.degree + 1,
-      power => times_power(solution.coefficients, power),
-    )
-  })
-
+  var rest = solutions.flat_map(solution => multiples(solution, shape))
   var basis = List<List<Residue>>()
   for column in reverse 0..shape.size() {
     at = rest.find_where(vector => vector[column] != 0) else continue

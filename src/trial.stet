@@ -8,9 +8,6 @@ import ./screen { Screen }
 import ./sequence { Sequence }
 import ./sketch { Sketch, sketch }
 
-// With powers of n and many more coefficients than this, a chance fit takes minutes to work out.
-const max_size_to_explain = 64
-
 // A rule that has predicted the last `spare_count` terms of its sequence.
 pub type Confirmed {
   pub readonly sequence: Sequence,
@@ -27,8 +24,9 @@ pub type Confirmed {
   claim @rule.start + (@shape.order + 1) * (@shape.degree + 1)
     <= @sequence.terms.size - @spare_count
 
-// A shape that has been tried, and the index from which its equation held.
-data Tried { shape: Shape, holds_from: Int }
+// A shape that has been tried, the index from which its equation held, and whether a rule of that
+// shape could give the spare terms too.
+data Tried { shape: Shape, holds_from: Int, may_hold: Bool }
 
 // A rule also fits every shape that's longer and of higher degree. Unless such a shape explains
 // more of the terms, fitting it would only find the same rule in disguise.
@@ -72,17 +70,18 @@ pub fn Trial.attempt(edit self, shape: Shape) {
 
   if @confirmed is not none { return }
   start = @fitter.likely_start(shape) else return
-  if @tried.any(earlier => earlier.covers(shape, start)) { return }
+  covering = @tried.filter(earlier => earlier.covers(shape, start))
+  if covering.any(earlier => earlier.may_hold) { return }
 
-  // Zeros and repeats let hundreds of shapes fit by chance. One that's sure to miss a spare term is
-  // worth fitting only so that the report can name that term.
-  may_explain =
-    @first_failure is none and (shape.degree == 0 or shape.size() <= max_size_to_explain)
-  if not may_explain and not @screen.may_hold_after(shape, start) { return }
-  @tried.push(Tried { shape, holds_from: start })
+  // A shape that's sure to miss a spare term is worth trying only so that the report can name that
+  // term. Trying it mustn't rule out a longer one that could be confirmed.
+  may_explain = @first_failure is none and covering.is_empty()
+  may_hold = @screen.may_hold_after(shape, start)
+  if not may_explain and not may_hold { return }
+  @tried.push(Tried { shape, holds_from: start, may_hold })
   match @preview(shape) {
     :promising => @confirm(shape)
-    :hopeless(first_miss) => if @first_failure is none {
+    :hopeless(first_miss) => if may_explain {
       @first_failure = first_miss.map(index => @sequence.position(index))
     }
   }

@@ -3,6 +3,7 @@
 
 Each has to be answered in seconds. A long rule that's real still has to be found.
 """
+import math
 import os
 import random
 import subprocess
@@ -44,6 +45,11 @@ def thue_morse(count):
     return [values[bin(n).count("1") % 2] for n in range(count)]
 
 
+def steps(count):
+    values = draw(count)
+    return [values[math.isqrt(n)] for n in range(count)]
+
+
 def plant(order, degree, count):
     """Returns terms with a(n) = p(n)*a(n - order), which grow slowly enough to fit quickly."""
     multiplier = [rng.randint(1, 3) for _ in range(degree + 1)]
@@ -69,7 +75,7 @@ terms[125] += 1
 code, lines = run(terms)
 assert code == 1 and lines[1].endswith("the spare term a(125)."), lines
 
-for kind in [opening_zeros, run_of_zeros, scattered_zeros, each_twice, thue_morse]:
+for kind in [opening_zeros, run_of_zeros, scattered_zeros, each_twice, thue_morse, steps]:
     for _ in range(3):
         code, lines = run(kind(rng.randint(400, 600)))
         assert code == 1, (kind.__name__, lines)
