@@ -10,6 +10,7 @@ None.
 4. A later term is exactly what the rule gives. Where the rule gives nothing, none is made up.
 5. I get the simplest rule found, and constant multipliers come before ones that depend on position.
 6. My terms are read exactly as I wrote them, however large, or else refused.
+7. No shortcut for speed loses a rule, and no fixed number hides one.
 
 ## Other rules
 - A rule has to give at least half of the terms, and a woven rule half of its strand's. With no bound

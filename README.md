@@ -34,7 +34,7 @@ Terms are integers or fractions of any size, separated by white space or commas.
   could be one number, with thousands commas (1,024) or a decimal comma (1,5). Commas at a word's
   ends don't count, so `55,89, 144,233` is refused too. Put a space after each comma between terms.
 
-Nothing else is guessed at. A table on one line, or 16 384, is still read as separate terms.
+Those rules have a limit. A table on one line, or 16 384, is still read as separate terms.
 
 | Option | What it does |
 |-|-|
@@ -50,11 +50,13 @@ terms to test any rule, and 4 if the rule would divide by zero on the way to a r
 It looks for rules that add up multiples of earlier terms. The multipliers are constants, or failing
 that, polynomials in n. A confirmed rule is evidence, and not a proof that the pattern goes on.
 
-Thirty terms take an instant, and a thousand usually take about a second. Hundreds of terms can take
-minutes if their rule has powers of n and dozens of coefficients, if a very long rule fails at one
-spare term, or if they have no rule and half or more of them are zero. Then give it just the first
-hundred. `--at` works out every term on the way, so the millionth Fibonacci number takes about 40
-seconds.
+Thirty terms take an instant. Hundreds usually take under a second, even if their rule has a hundred
+coefficients, and a thousand take one to a few seconds. These are still slow:
+- A list with no rule, whose terms repeat and then end in a long run of one number. 400 terms that
+  come in equal pairs before such a run take 10 seconds, and 850 take 5 minutes. Leave the run out.
+  A thousand terms with zeros between and after them take 8 seconds.
+- Thousands of terms with no rule. Two thousand take about 7 seconds.
+- `--at` works out every term on the way, so the millionth Fibonacci number takes about 40 seconds.
 
 ## What's proved, and what's tested
 The proofs are about runs that finish. None of them says that a rule will be found.
@@ -63,9 +65,10 @@ Proved:
 - A rule that's found gives every term exactly from its starting point, and never divides by zero
   among them. Each proposed rule is checked against the terms, and it's that check that's proved.
 - It gives at least half of its sequence's terms, and a fitted term for each of its coefficients.
-- The code that fits rules holds just the terms before the spare ones. The rule gives every spare
-  term, and their count is the one asked for. Woven strands cover all the terms, and each has a
-  spare one. Many rules may be tried on the same spare terms before one passes.
+- The code that works out the rule that you're shown holds just the terms before the spare ones. The
+  rule gives every spare term, and their count is the one asked for. Woven strands cover all the
+  terms, and each has a spare one. Many rules may be tried on the same spare terms before one
+  passes. The shortcuts that pass over hopeless rules do see the spare terms, and are only tested.
 - The search ends with "too few" exactly when fewer than three terms are left for fitting. A term is
   predicted only from the answer that the search found.
 - The line `a(N) = …` has the term that's reached at N by carrying the given terms on, by the rule
@@ -86,11 +89,14 @@ Only tested:
   10^16 primes divides a number that matters. That can't produce a rule that misses a term.
 - That the list of what couldn't be tested is true and whole. test/untested.py plants rules on both
   sides of each limit.
-- That long rules are found, and that long lists with zeros or repeats are answered in seconds.
-  test/near_misses.py draws some of each.
+- That long rules are found, and that most long lists with zeros or repeats take seconds.
+  test/near_misses.py and test/long_waits.py draw some of each. A rule of over 12 coefficients is
+  worked out by way of primes, which src/long_fit.tests compares with exact elimination.
+- Which spare term failed. That's worked out modulo a drawn prime, and isn't checked exactly.
+  test/long_waits.py plants slips in rules of many sizes.
 - How a rule, its opening and its spare terms are printed. test/planted.py plants rules, and works
   out the terms again in Python from the printed rule alone.
 - That a rule starts just after it last divides by zero, and that a later stop is the first one.
   test/poles.py plants such rules.
-- Splitting the input into terms, refusing what isn't one, numbering their positions, passing on
-  the options, which later terms are printed and in what order, and the exit codes.
+- Splitting the input into terms, refusing what isn't one or is unclear, numbering their positions,
+  passing on the options, which later terms are printed and in what order, and the exit codes.

@@ -38,6 +38,9 @@ code, lines = run([*change[:-1], change[-1] + 1])
 assert code == 1 and lines[1].endswith("the spare term a(599)."), lines
 assert digest(lines) == "f03826ead5b8cf6b", lines
 
+code, lines = run([*change[:299], change[299] + 1])
+assert code == 1 and lines[1].endswith("the spare term a(299)."), lines
+
 code, lines = run(sum(math.comb(n, k) ** 7 for k in range(n + 1)) for n in range(240))
 assert code == 0 and lines[0].endswith("a(n-6) for n >= 6"), lines
 assert digest(lines) == "6532764d56cfcda1", lines
