@@ -7,10 +7,14 @@ None.
 1. The rule that I'm shown gives every one of my terms exactly, from its stated starting point.
 2. The terms that are held back play no part in fitting, and the count of them that I'm told is true.
 3. If I gave too few terms to test a rule, I'm told so. Nothing is predicted without a tested rule.
-4. A later term is exactly what the rule gives. Where the rule gives nothing, none is made up.
+4. A later term, however far, is exactly what carrying the rule on, one term at a time, would give.
+   Where the rule gives nothing, no term and no remainder is made up.
 5. I get the simplest rule found, and constant multipliers come before ones that depend on position.
 6. My terms are read exactly as I wrote them, however large, or else refused.
 7. No shortcut for speed loses a rule, and no fixed number hides one.
+8. A remainder that I'm shown is always that of the exact term. It never rests on luck, or on which
+   other terms I asked for.
+9. The search's own remainders stay below their prime.
 
 ## Other rules
 - A rule has to give at least half of the terms, and a woven rule half of its strand's. With no bound
@@ -35,7 +39,16 @@ None.
   fitted and then failed, it names the spare term, but not the rule, which may be of any size, and
   may be a chance fit.
 - Where a rule would divide by zero at a later position, that term and those after it in its strand
-  are each reported as not predicted.
+  are each reported as not predicted. That line comes before "out of reach" and "has no remainder",
+  however far off the position is.
+- `--mod` changes only the lines for later terms. A term has no remainder just if its denominator, in
+  lowest terms, shares a factor with M, whatever the rule divides by on the way.
+- M is written in decimal digits, with or without a plus sign or leading zeros, and is printed
+  without them. So 1e9, 7.0 and 14/2 are refused.
+- A position is out of reach only if `--next` doesn't cover it, and either its multipliers depend on
+  position and it's over 100 million past the given terms, or exact terms are needed and one of its
+  strand's, up to it, has over a million digits. In the second case it may get its answer instead.
+- If any requested term or remainder isn't given, the exit code is 4, and the rest are still printed.
 - Later terms are printed in order of position, once each. `--at` refuses a position that isn't
   after the given terms.
 - A decimal such as 0.333 is refused, since it may have been rounded.
