@@ -34,7 +34,8 @@ Terms are integers or fractions of any size, separated by white space or commas.
   could be one number, with thousands commas (1,024) or a decimal comma (1,5). Commas at a word's
   ends don't count, so `55,89, 144,233` is refused too. Put a space after each comma between terms.
 
-Those rules have a limit. A table on one line, or 16 384, is still read as separate terms.
+Those rules have a limit. A table on one line, or 16 384, is still read as separate terms. So is a
+table of numbers with one odd line, such as a last row that has no term.
 
 | Option | What it does |
 |-|-|
