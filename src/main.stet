@@ -2,7 +2,8 @@
 import cli
 import io
 import system
-import ./forecast { Forecast, covers_every_position, is_blocked, reaches, rule_for }
+import ./congruence { Modulus }
+import ./forecast { Forecast, Undetermined, covers_every_position, is_blocked, reaches, rule_for }
 import ./fraction { Fraction }
 import ./input
 import ./report
@@ -16,6 +17,7 @@ data Options {
   file: cli.File?,    // read the terms from this file
   next: u32 = 0,      // print this many terms after the given ones
   at: List<Int>,      // print the later term at this position
+  modulus: Modulus?,  // print each later term's remainder modulo M, in place of the term
   first: i32 = 0,     // the position of the first term
   hold: SpareCount?,  // how many of the last terms to hold back (default: a fifth, and at least 3)
 } where terms.is_empty() or file is none, "give the terms or --file, but not both"
@@ -25,6 +27,7 @@ Options is cli.Cli {
   file as "-f --file FILE",
   next as "-n --next COUNT",
   at as "--at POSITION",
+  modulus as "--mod M",
   first as "--first POSITION",
   hold as "--hold COUNT"
 }
@@ -55,19 +58,26 @@ fn print_later_terms(answer: Answer, next_position: Int, options: Options) -> u8
   var forecast = Forecast(answer), is_complete = true
   end = next_position + options.next
   for position in next_position..end {
-    if not print_term(edit forecast, position) { is_complete = false }
+    if not print_line(edit forecast, position, options.modulus) { is_complete = false }
   }
 
   var distant = options.at.filter(position => position >= end).sorted()
   distant.dedup()
   for position in distant {
-    if not print_term(edit forecast, position) { is_complete = false }
+    if not print_line(edit forecast, position, options.modulus) { is_complete = false }
   }
 
   if is_complete { 0 } else { term_undetermined }
 }
 
-// Returns false if the rule doesn't give the term.
+// Returns false if the line doesn't give what was asked for.
+fn print_line(edit forecast: Forecast, position: Int, modulus: Modulus?) -> Bool {
+  claim forecast.answer == old forecast.answer
+
+  if modulus is some(given) { return print_remainder(edit forecast, position, given) }
+  print_term(edit forecast, position)
+}
+
 fn print_term(edit forecast: Forecast, position: Int) -> Bool {
   claim forecast.answer == old forecast.answer
   claim if result {
@@ -84,7 +94,7 @@ fn print_term(edit forecast: Forecast, position: Int) -> Bool {
   }
 
   term = forecast.term_at(position) catch stop {
-    Console.print("a({position}) isn't predicted: the rule divides by zero at n = {stop.position}")
+    print_stop(position, stop)
     return false
   }
 
@@ -92,11 +102,32 @@ fn print_term(edit forecast: Forecast, position: Int) -> Bool {
   true
 }
 
+fn print_remainder(edit forecast: Forecast, position: Int, modulus: Modulus) -> Bool {
+  claim forecast.answer == old forecast.answer
+
+  term = forecast.term_at(position) catch stop {
+    print_stop(position, stop)
+    return false
+  }
+
+  remainder = modulus.divide(term.numerator, term.denominator) else {
+    Console.print("a({position}) has no remainder modulo {modulus}")
+    return false
+  }
+
+  Console.print("a({position}) = {remainder} (mod {modulus})")
+  true
+}
+
+fn print_stop(position: Int, stop: Undetermined) {
+  Console.print("a({position}) isn't predicted: the rule divides by zero at n = {stop.position}")
+}
+
 fn run(sequence: Sequence, options: Options) -> u8 {
   proved require sequence.step == 1
 
   // A term is predicted only by the answer that the search found, and that the report states.
-  claim before print_term(forecast, _) {
+  claim before print_line(forecast, _, _) {
     any search.search(searched, _) returned :found(answer) {
       searched == sequence and forecast.answer == answer and report.answer_found(answer) called
     }

@@ -226,3 +226,52 @@ test "makes up no term where the rule divides by zero" with scenarios {
       """)
   })
 }
+
+// The exit code, and the lines that follow the report.
+fn later_lines(command: Str) -> (Int, Text) {
+  result = run_command(command)
+  (result.exit_code, result.stdout.lines().filter(line => line.starts_with("a(")).join("\n"))
+}
+
+test "--mod gives true remainders, even where the rule divides by a factor of M" with scenarios {
+  with_tool(() => {
+    expect run_command("1 1 2 5 14 42 132 429 --mod 1000 --next 3 --at 1023") == printed(0, """
+      Rule: (n + 1)*a(n) = (4*n - 2)*a(n-1) for n >= 1
+        Starting from a(0) = 1
+        Confirmed by 3 spare terms, a(5) to a(7), held back from fitting
+      a(8) = 430 (mod 1000)
+      a(9) = 862 (mod 1000)
+      a(10) = 796 (mod 1000)
+      a(1023) = 125 (mod 1000)
+      """)
+    expect later_lines("32 -16 8 -4 2 -1 --mod 7 --next 2")
+      == (0, "a(6) = 4 (mod 7)\na(7) = 5 (mod 7)")
+  })
+}
+
+test "a term that has no remainder doesn't stop those after it" with scenarios {
+  with_tool(() => {
+    expect later_lines("0 1/2 2 9/2 8 25/2 18 49/2 32 81/2 --mod 6 --next 3")
+      == (
+        4,
+        """
+          a(10) = 2 (mod 6)
+          a(11) has no remainder modulo 6
+          a(12) = 0 (mod 6)
+          """,
+      )
+  })
+}
+
+test "--mod takes just a whole number of 2 or more, of any size" with scenarios {
+  with_tool(() => {
+    for bad in ["1", "0", "-7", "7.0", "14/2", "1e9", "1,000", "seven", ""] {
+      result = run_command("1 2 4 8 16 32 --next 1 --mod={bad}")
+      expect result.exit_code == 2 and result.stdout == "" and result.stderr.contains("--mod")
+    }
+
+    huge = "9".repeat(6000)
+    expect later_lines("1 2 4 8 16 32 --next 1 --mod {huge}") == (0, "a(6) = 64 (mod {huge})")
+    expect later_lines("1 2 4 8 16 32 --next 1 --mod +02") == (0, "a(6) = 0 (mod 2)")
+  })
+}

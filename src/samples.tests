@@ -1,5 +1,6 @@
 // Helpers that the other tests share.
 import big { Integer }
+import ./congruence { Modulus }
 import ./input
 import ./polynomial { Polynomial }
 import ./sequence { Sequence }
@@ -7,6 +8,8 @@ import ./sequence { Sequence }
 pub fn sequence_of(text: Str, first: Int = 0) -> Sequence {
   Sequence { first, terms: input.parse_terms(text) }
 }
+
+pub fn modulus_of(text: Str) -> Modulus { Modulus.read(text) else panic("the sample is a modulus") }
 
 pub fn polynomial_of(coefficients: [Int]) -> Polynomial {
   Polynomial { coefficients: coefficients.map(number => Integer.from_int(number)) }
