@@ -2,6 +2,7 @@
 import ./fraction { Fraction }
 import ./polynomial { value_at }
 import ./recurrence { Recurrence, determines }
+import ./roots { first_root }
 import ./search { Answer }
 import ./trial { Confirmed }
 
@@ -131,12 +132,46 @@ fn Runner.term_at(edit self, position: Int) -> Fraction {
   @recent[@found.rule.order()]
 }
 
-pub type Forecast { pub readonly answer: ProofOnly<Answer>, first: Runner, second: Runner? }
+// One rule's later terms. `pole` is the first position after the given ones where it divides by
+// zero.
+type Strand { runner: Runner, last_given: Int, pole: Int? }
+  claim @last_given == position_of(@runner.found, @runner.found.sequence.terms.size - 1)
+  claim if @pole is some(stop) { is_blocked(@runner.found, stop, stop) }
+
+fn Strand.new(found: Confirmed) -> Strand {
+  proved require 1 <= found.sequence.step <= 2
+  claim result.runner.found == found
+
+  last_given = found.sequence.position(found.sequence.terms.size - 1)
+  pole = first_root(found.rule.lead, last_given, found.sequence.step)
+  Strand { runner: Runner(found), last_given, pole }
+}
+
+// The distance may not fit in an Int, since the given terms' positions can be negative.
+fn Strand.distance_to(self, position: Int) -> i128 { i128(position) - @last_given }
+
+fn Strand.has(self, position: Int) -> Bool {
+  claim result == is_in_strand(@runner.found, position)
+
+  @distance_to(position) % @runner.found.sequence.step == 0
+}
+
+fn Strand.term_at(edit self, position: Int) -> Fraction {
+  proved require is_in_strand(@runner.found, position)
+  claim @runner.found == old @runner.found
+  claim if succeeds { reaches(@runner.found, position, result) }
+  claim if fails Undetermined { position: stop } { is_blocked(@runner.found, position, stop) }
+
+  if @pole is some(stop) and stop <= position { fail Undetermined { position: stop } }
+  @runner.term_at(position)
+}
+
+pub type Forecast { pub readonly answer: ProofOnly<Answer>, first: Strand, second: Strand? }
   claim covers_every_position(@answer)
   claim match @answer {
-    :single(found) => @first.found == found and @second is none
+    :single(found) => @first.runner.found == found and @second is none
     :woven(first, second) =>
-      @first.found == first and @second is some(runner) and runner.found == second
+      @first.runner.found == first and @second is some(strand) and strand.runner.found == second
   }
 
 pub fn Forecast.new(answer: Answer) -> Forecast {
@@ -144,11 +179,11 @@ pub fn Forecast.new(answer: Answer) -> Forecast {
   claim result.answer == answer
 
   match answer {
-    :single(found) => Forecast { answer: proof_only(answer), first: Runner(found), second: none }
+    :single(found) => Forecast { answer: proof_only(answer), first: Strand(found), second: none }
     :woven(first, second) => Forecast {
       answer: proof_only(answer),
-      first: Runner(first),
-      second: Runner(second),
+      first: Strand(first),
+      second: Strand(second),
     }
   }
 }
@@ -161,9 +196,6 @@ pub fn Forecast.term_at(edit self, position: Int) -> Fraction {
     is_blocked(rule_for(@answer, position), position, stop)
   }
 
-  if edit @second is some(second) and (position - second.last_position) % 2 == 0 {
-    return second.term_at(position)
-  }
-
+  if edit @second is some(second) and second.has(position) { return second.term_at(position) }
   @first.term_at(position)
 }

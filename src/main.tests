@@ -275,3 +275,26 @@ test "--mod takes just a whole number of 2 or more, of any size" with scenarios 
     expect later_lines("1 2 4 8 16 32 --next 1 --mod +02") == (0, "a(6) = 0 (mod 2)")
   })
 }
+
+test "a division by zero is named, however far off it is" with scenarios {
+  with_tool(() => {
+    expect later_lines(
+      "1/12 1/11 1/10 1/9 1/8 1/7 1/6 1/5 1/4 1/3 --mod 7 --next 3 --at 1000000000000000000"
+    )
+      == (
+        4,
+        """
+          a(10) = 4 (mod 7)
+          a(11) = 1 (mod 7)
+          a(12) isn't predicted: the rule divides by zero at n = 12
+          a(1000000000000000000) isn't predicted: the rule divides by zero at n = 12
+          """,
+      )
+    pole = 123_456_789_012_345_678
+    terms = List.filled_by(10, n => "1/{pole - n}").join(" ")
+    for options in ["", "--mod 7"] {
+      expect later_lines("{terms} --at {pole} {options}")
+        == (4, "a({pole}) isn't predicted: the rule divides by zero at n = {pole}")
+    }
+  })
+}
