@@ -1,6 +1,7 @@
 // Works out later terms from a confirmed rule.
 import ./fraction { Fraction }
 import ./polynomial { value_at }
+import ./reach { OutOfReach, Request, is_huge, max_distance }
 import ./recurrence { Recurrence, determines }
 import ./roots { first_root }
 import ./search { Answer }
@@ -116,15 +117,21 @@ fn Runner.advance(edit self) {
   @last_position = position
 }
 
-fn Runner.term_at(edit self, position: Int) -> Fraction {
+fn Runner.term_at(edit self, position: Int, request: Request) -> Fraction {
   proved require is_in_strand(@found, position)
   claim @found == old @found
   claim if succeeds { reaches(@found, position, result) }
   claim if fails Undetermined { position: stop } { is_blocked(@found, position, stop) }
+  claim if fails OutOfReach(_) { request == :at }
 
   if position < @last_position { panic("positions are asked for in rising order") }
   while @last_position < position {
     invariant @found == old @found and @last_position <= position
+
+    last = @recent[@found.rule.order()]
+    if request is :at and (is_huge(last.numerator) or is_huge(last.denominator)) {
+      fail OutOfReach {}
+    }
 
     @advance()
   }
@@ -156,14 +163,17 @@ fn Strand.has(self, position: Int) -> Bool {
   @distance_to(position) % @runner.found.sequence.step == 0
 }
 
-fn Strand.term_at(edit self, position: Int) -> Fraction {
+fn Strand.term_at(edit self, position: Int, request: Request) -> Fraction {
   proved require is_in_strand(@runner.found, position)
   claim @runner.found == old @runner.found
   claim if succeeds { reaches(@runner.found, position, result) }
   claim if fails Undetermined { position: stop } { is_blocked(@runner.found, position, stop) }
+  claim if fails OutOfReach(_) { request == :at }
 
   if @pole is some(stop) and stop <= position { fail Undetermined { position: stop } }
-  @runner.term_at(position)
+  is_too_far = not @runner.found.rule.is_constant() and @distance_to(position) > max_distance
+  if request is :at and is_too_far { fail OutOfReach {} }
+  @runner.term_at(position, request)
 }
 
 pub type Forecast { pub readonly answer: ProofOnly<Answer>, first: Strand, second: Strand? }
@@ -189,13 +199,18 @@ pub fn Forecast.new(answer: Answer) -> Forecast {
 }
 
 // Positions have to be asked for in rising order, and come after those of the given terms.
-pub fn Forecast.term_at(edit self, position: Int) -> Fraction {
+pub fn Forecast.term_at(edit self, position: Int, request: Request) -> Fraction {
   claim @answer == old @answer
   claim if succeeds { reaches(rule_for(@answer, position), position, result) }
   claim if fails Undetermined { position: stop } {
     is_blocked(rule_for(@answer, position), position, stop)
   }
 
-  if edit @second is some(second) and second.has(position) { return second.term_at(position) }
-  @first.term_at(position)
+  claim if fails OutOfReach(_) { request == :at }
+
+  if edit @second is some(second) and second.has(position) {
+    return second.term_at(position, request)
+  }
+
+  @first.term_at(position, request)
 }

@@ -7,7 +7,7 @@ fn forecast_of(terms: Str) -> Forecast {
 
 fn later_term(terms: Str, position: Int) -> Text {
   var forecast = forecast_of(terms)
-  "{forecast.term_at(position)}"
+  "{forecast.term_at(position, :at)}"
 }
 
 test later_term {
@@ -22,8 +22,15 @@ test later_term {
 
 test "where one strand's rule would divide by zero, that strand stops and the other goes on" {
   var forecast = forecast_of("1/16 1 1/14 2 1/12 4 1/10 8 1/8 16 1/6 32 1/4 64")
-  expect "{forecast.term_at(14)}" == "1/2"
-  expect forecast.term_at(16) fails Undetermined { position: 16 }
-  expect "{forecast.term_at(17)}" == "256"
-  expect forecast.term_at(18) fails Undetermined { position: 16 }
+  expect "{forecast.term_at(14, :at)}" == "1/2"
+  expect forecast.term_at(16, :at) fails Undetermined { position: 16 }
+  expect "{forecast.term_at(17, :at)}" == "256"
+  expect forecast.term_at(18, :at) fails Undetermined { position: 16 }
+}
+
+test "multipliers that depend on position reach 100 million past their own strand's last term" {
+  var forecast = forecast_of("1/2 1 1/4 2 1/6 4 1/8 8 1/10 16 1/12 32 1/14 64")
+  expect forecast.term_at(100_000_014, :at) fails OutOfReach {}
+  expect forecast.term_at(Int.max_value() - 1, :at) fails OutOfReach {}
+  expect "{forecast.term_at(17, :at)}" == "256"
 }

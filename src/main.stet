@@ -6,6 +6,7 @@ import ./congruence { Modulus }
 import ./forecast { Forecast, Undetermined, covers_every_position, is_blocked, reaches, rule_for }
 import ./fraction { Fraction }
 import ./input
+import ./reach { OutOfReach, Request }
 import ./report
 import ./search { Answer }
 import ./sequence { Sequence }
@@ -58,76 +59,66 @@ fn print_later_terms(answer: Answer, next_position: Int, options: Options) -> u8
   var forecast = Forecast(answer), is_complete = true
   end = next_position + options.next
   for position in next_position..end {
-    if not print_line(edit forecast, position, options.modulus) { is_complete = false }
+    if not print_term(edit forecast, position, :next, options.modulus) { is_complete = false }
   }
 
   var distant = options.at.filter(position => position >= end).sorted()
   distant.dedup()
   for position in distant {
-    if not print_line(edit forecast, position, options.modulus) { is_complete = false }
+    if not print_term(edit forecast, position, :at, options.modulus) { is_complete = false }
   }
 
   if is_complete { 0 } else { term_undetermined }
 }
 
 // Returns false if the line doesn't give what was asked for.
-fn print_line(edit forecast: Forecast, position: Int, modulus: Modulus?) -> Bool {
+fn print_term(edit forecast: Forecast, position: Int, request: Request, modulus: Modulus?) -> Bool {
   claim forecast.answer == old forecast.answer
-
-  if modulus is some(given) { return print_remainder(edit forecast, position, given) }
-  print_term(edit forecast, position)
-}
-
-fn print_term(edit forecast: Forecast, position: Int) -> Bool {
-  claim forecast.answer == old forecast.answer
-  claim if result {
-    any term: Fraction {
-      reaches(rule_for(forecast.answer, position), position, term)
-        and io.printed() == "a({position}) = {term}\n"
-    }
-  } else {
-    any stop: Int {
-      is_blocked(rule_for(forecast.answer, position), position, stop)
-        and io.printed()
-          == "a({position}) isn't predicted: the rule divides by zero at n = {stop}\n"
+  claim if modulus is none {
+    if result {
+      any term: Fraction {
+        reaches(rule_for(forecast.answer, position), position, term)
+          and io.printed() == "a({position}) = {term}\n"
+      }
+    } else {
+      request == :at and io.printed() == "a({position}) isn't predicted: it's out of reach\n"
+        or any stop: Int {
+          is_blocked(rule_for(forecast.answer, position), position, stop)
+            and io.printed()
+              == "a({position}) isn't predicted: the rule divides by zero at n = {stop}\n"
+        }
     }
   }
 
-  term = forecast.term_at(position) catch stop {
-    print_stop(position, stop)
+  term = forecast.term_at(position, request) catch e {
+    match e {
+      Undetermined { position: stop } =>
+        Console.print("a({position}) isn't predicted: the rule divides by zero at n = {stop}")
+      OutOfReach {} => Console.print("a({position}) isn't predicted: it's out of reach")
+    }
+
     return false
   }
 
-  Console.print("a({position}) = {term}")
+  given = modulus else {
+    Console.print("a({position}) = {term}")
+    return true
+  }
+
+  remainder = given.divide(term.numerator, term.denominator) else {
+    Console.print("a({position}) has no remainder modulo {given}")
+    return false
+  }
+
+  Console.print("a({position}) = {remainder} (mod {given})")
   true
-}
-
-fn print_remainder(edit forecast: Forecast, position: Int, modulus: Modulus) -> Bool {
-  claim forecast.answer == old forecast.answer
-
-  term = forecast.term_at(position) catch stop {
-    print_stop(position, stop)
-    return false
-  }
-
-  remainder = modulus.divide(term.numerator, term.denominator) else {
-    Console.print("a({position}) has no remainder modulo {modulus}")
-    return false
-  }
-
-  Console.print("a({position}) = {remainder} (mod {modulus})")
-  true
-}
-
-fn print_stop(position: Int, stop: Undetermined) {
-  Console.print("a({position}) isn't predicted: the rule divides by zero at n = {stop.position}")
 }
 
 fn run(sequence: Sequence, options: Options) -> u8 {
   proved require sequence.step == 1
 
   // A term is predicted only by the answer that the search found, and that the report states.
-  claim before print_line(forecast, _, _) {
+  claim before print_term(forecast, _, _, _) {
     any search.search(searched, _) returned :found(answer) {
       searched == sequence and forecast.answer == answer and report.answer_found(answer) called
     }

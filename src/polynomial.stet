@@ -20,3 +20,8 @@ pub fn Polynomial.at(self, n: Int) -> Integer {
 
   total
 }
+
+pub fn Polynomial.is_constant(self) -> Bool {
+  highest = @coefficients.find_last_where(coefficient => not coefficient.is_zero())
+  highest is none or highest == 0
+}

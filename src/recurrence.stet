@@ -13,6 +13,11 @@ pub data Recurrence { lead: Polynomial, multipliers: List<Polynomial>, start: Si
 // How many terms back it reaches.
 pub fn Recurrence.order(self) -> Size { @multipliers.size }
 
+// True if no multiplier depends on position, including the one on the left side.
+pub fn Recurrence.is_constant(self) -> Bool {
+  @lead.is_constant() and @multipliers.all(multiplier => multiplier.is_constant())
+}
+
 // The first `count` summands of the right side add up to `sum_numerator / sum_denominator`.
 pub spec fn sum_denominator(earlier: [Fraction], count: Int) -> Int {
   if not (0 < count <= earlier.size) { return 1 }

@@ -5,6 +5,7 @@ import os
 import random
 import subprocess
 import sys
+from fractions import Fraction
 
 if hasattr(sys, "set_int_max_str_digits"):
     sys.set_int_max_str_digits(0)
@@ -42,3 +43,11 @@ assert code == 1 and lines[1].startswith("With 80 held back"), lines
 for base in [10**6000 + 1, 10**30000 + 1, 3141592661]:
     code, lines = run((base**n for n in range(10)), "--next", "1")
     assert code == 0 and lines[-1] == f"a(10) = {base**10}"
+
+# a(n) = base^n/n! has over a million digits from n = 34 on. --next goes past that, and --at stops.
+base = 10**30000 + 1
+for flip in [1, -1]:
+    terms = [(Fraction(base**n) / math.factorial(n)) ** flip for n in range(9)]
+    code, lines = run(terms, "--mod", str(2 * base), "--next", "28", "--at", "36", "--at", "99")
+    assert code == 4 and lines[-2] == f"a(36) has no remainder modulo {2 * base}", lines[-2][:99]
+    assert lines[-1] == "a(99) isn't predicted: it's out of reach", lines[-1][:99]
