@@ -5,7 +5,9 @@ import random { Rng }
 import ./fraction { Fraction }
 import ./recurrence { Recurrence }
 import ./samples { polynomial_of }
+import ./search
 import ./sequence { Sequence }
+import ./trial { Confirmed }
 
 pub fn draw_sequence(edit rng: Rng, count: Size) -> Sequence {
   first = rng.between(-3, 3)
@@ -50,3 +52,23 @@ fn draw_terms(edit rng: Rng, first: Int, step: Int, count: Size) -> List<Fractio
 }
 
 fn draw_term(edit rng: Rng) -> Fraction { Fraction.whole(Integer.from_int(rng.between(-2, 3))) }
+
+// The rule of each strand of a drawn sequence, if it has them.
+pub fn draw_strands(edit rng: Rng) -> List<Confirmed> {
+  :found(answer) = search.search(draw_sequence(edit rng, 24), 3) else return []
+  match answer {
+    :single(found) => [found]
+    :woven(first, second) => [first, second]
+  }
+}
+
+// The `count` terms after the given ones, worked out one by one, or as many as the rule gives.
+pub fn carry_on(found: Confirmed, count: Size) -> List<Fraction> {
+  var terms = copy found.sequence.terms
+  for _ in 0..count {
+    term = found.rule.term_after(found.sequence.position(terms.size), terms) else break
+    terms.push(term)
+  }
+
+  terms[found.sequence.terms.size..]
+}

@@ -1,5 +1,6 @@
 // Works out later terms from a confirmed rule.
 import ./fraction { Fraction }
+import ./leaper { Leaper }
 import ./polynomial { value_at }
 import ./reach { OutOfReach, Request, is_huge, max_distance }
 import ./recurrence { Recurrence, determines }
@@ -65,6 +66,16 @@ pub spec fn rule_for(answer: Answer, position: Int) -> Confirmed {
     :single(found) => found
     :woven(first, second) => if is_in_strand(first, position) { first } else { second }
   }
+}
+
+// Up to this many positions past the given terms, there's little to gain by a leap.
+const near_distance = 1000
+
+// The exact term at this position is worked out one by one, and not by a leap.
+pub spec fn is_stepped(found: Confirmed, position: Int, request: Request) -> Bool {
+  request == :next
+    or not found.rule.is_constant()
+    or position - position_of(found, found.sequence.terms.size - 1) <= near_distance
 }
 
 // Carries one rule forward. It keeps only the terms that the rule reaches back to, so that a
@@ -141,7 +152,8 @@ fn Runner.term_at(edit self, position: Int, request: Request) -> Fraction {
 
 // One rule's later terms. `pole` is the first position after the given ones where it divides by
 // zero.
-type Strand { runner: Runner, last_given: Int, pole: Int? }
+type Strand { runner: Runner, last_given: Int, pole: Int?, leaper: Leaper? }
+  claim (@leaper is not none) == @runner.found.rule.is_constant()
   claim @last_given == position_of(@runner.found, @runner.found.sequence.terms.size - 1)
   claim if @pole is some(stop) { is_blocked(@runner.found, stop, stop) }
 
@@ -151,7 +163,8 @@ fn Strand.new(found: Confirmed) -> Strand {
 
   last_given = found.sequence.position(found.sequence.terms.size - 1)
   pole = first_root(found.rule.lead, last_given, found.sequence.step)
-  Strand { runner: Runner(found), last_given, pole }
+  leaper: Leaper? = if found.rule.is_constant() { Leaper(found) } else { none }
+  Strand { runner: Runner(found), last_given, pole, leaper }
 }
 
 // The distance may not fit in an Int, since the given terms' positions can be negative.
@@ -166,13 +179,21 @@ fn Strand.has(self, position: Int) -> Bool {
 fn Strand.term_at(edit self, position: Int, request: Request) -> Fraction {
   proved require is_in_strand(@runner.found, position)
   claim @runner.found == old @runner.found
-  claim if succeeds { reaches(@runner.found, position, result) }
+  claim if succeeds and is_stepped(@runner.found, position, request) {
+    reaches(@runner.found, position, result)
+  }
+
   claim if fails Undetermined { position: stop } { is_blocked(@runner.found, position, stop) }
   claim if fails OutOfReach(_) { request == :at }
 
   if @pole is some(stop) and stop <= position { fail Undetermined { position: stop } }
-  is_too_far = not @runner.found.rule.is_constant() and @distance_to(position) > max_distance
-  if request is :at and is_too_far { fail OutOfReach {} }
+  distance = @distance_to(position)
+  if request is :at and distance > near_distance {
+    count = u64(distance / @runner.found.sequence.step)
+    if edit @leaper is some(leaper) { return leaper.term_after(count) }
+    if distance > max_distance { fail OutOfReach {} }
+  }
+
   @runner.term_at(position, request)
 }
 
@@ -201,7 +222,10 @@ pub fn Forecast.new(answer: Answer) -> Forecast {
 // Positions have to be asked for in rising order, and come after those of the given terms.
 pub fn Forecast.term_at(edit self, position: Int, request: Request) -> Fraction {
   claim @answer == old @answer
-  claim if succeeds { reaches(rule_for(@answer, position), position, result) }
+  claim if succeeds and is_stepped(rule_for(@answer, position), position, request) {
+    reaches(rule_for(@answer, position), position, result)
+  }
+
   claim if fails Undetermined { position: stop } {
     is_blocked(rule_for(@answer, position), position, stop)
   }

@@ -3,7 +3,9 @@ import cli
 import io
 import system
 import ./congruence { Modulus }
-import ./forecast { Forecast, Undetermined, covers_every_position, is_blocked, reaches, rule_for }
+import ./forecast {
+  Forecast, Undetermined, covers_every_position, is_blocked, is_stepped, reaches, rule_for,
+}
 import ./fraction { Fraction }
 import ./input
 import ./reach { OutOfReach, Request }
@@ -77,8 +79,10 @@ fn print_term(edit forecast: Forecast, position: Int, request: Request, modulus:
   claim if modulus is none {
     if result {
       any term: Fraction {
-        reaches(rule_for(forecast.answer, position), position, term)
-          and io.printed() == "a({position}) = {term}\n"
+        io.printed() == "a({position}) = {term}\n"
+          and if is_stepped(rule_for(forecast.answer, position), position, request) {
+            reaches(rule_for(forecast.answer, position), position, term)
+          }
       }
     } else {
       request == :at and io.printed() == "a({position}) isn't predicted: it's out of reach\n"

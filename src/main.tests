@@ -298,3 +298,35 @@ test "a division by zero is named, however far off it is" with scenarios {
     }
   })
 }
+
+test "constant multipliers reach any position, while the terms stay short" with scenarios {
+  with_tool(() => {
+    expect later_lines("--first -20 0 1/2 2 9/2 8 25/2 18 49/2 32 81/2 --at {Int.max_value()}")
+      == (0, "a(9223372036854775807) = 85070591730234616216331789258423533929/2")
+    expect later_lines(
+      "0 1/2 2 9/2 8 25/2 18 49/2 32 81/2 --mod 6 --at 1000000000000000001 --at 1000000000000000002"
+    )
+      == (
+        4,
+        """
+          a(1000000000000000001) has no remainder modulo 6
+          a(1000000000000000002) = 0 (mod 6)
+          """,
+      )
+  })
+}
+
+test "where one strand's terms grow out of reach, the other's are still given" with scenarios {
+  with_tool(() => {
+    terms = "1 1 3 9 9 25 27 49 81 81 243 121 729 169 2187 225 6561 289 19683 361"
+    expect later_lines("{terms} --at 1000000000000000000 --at 1000000000000000001 --at 40")
+      == (
+        4,
+        """
+          a(40) = 3486784401
+          a(1000000000000000000) isn't predicted: it's out of reach
+          a(1000000000000000001) = 1000000000000000002000000000000000001
+          """,
+      )
+  })
+}

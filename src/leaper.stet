@@ -1,0 +1,137 @@
+// Leaps to a far term of a rule with constant multipliers, by doubling.
+//
+// The rule reaches back r terms. Number the last r given terms b(0) to b(r-1). Any later b(k) is a
+// weighted sum of those, and the same weights give b(k+j) from b(j) to b(j+r-1). So if weights are
+// read as a polynomial's coefficients, multiplying two of them adds their indexes.
+import big { Integer }
+import ./fit { dot }
+import ./fraction { Fraction }
+import ./reach { OutOfReach }
+import ./scaled { Scaled }
+import ./trial { Confirmed }
+
+// A leap takes as long as some 32 single steps for each term that the rule reaches back.
+const steps_per_leap = 32
+
+pub type Leaper {
+  // The weights that give b(r), which are the rule's multipliers.
+  rule: Scaled,
+  // b(0) to b(r-1).
+  given: Scaled,
+  // The weights that give b(index).
+  index: u64,
+  weights: Scaled,
+  // True once a term with over a million digits has been met, which puts all later ones out of
+  // reach.
+  has_met_huge_term: Bool = false,
+}
+
+pub fn Leaper.new(found: Confirmed) -> Leaper {
+  rule = Scaled {
+    numerators: found.rule.multipliers.reversed().map(multiplier => multiplier.at(0)),
+    denominator: found.rule.lead.at(0),
+  }
+
+  given = Scaled.of(found.sequence.terms.last_items(found.rule.order()))
+  Leaper { rule, given, index: 0, weights: first_weights(found.rule.order()) }
+}
+
+// The weights that give b(0).
+fn first_weights(order: Size) -> Scaled {
+  numerators = List.filled_by(order, at => Integer.from_int(if at == 0 { 1 } else { 0 }))
+  Scaled { numerators, denominator: Integer.from_int(1) }
+}
+
+fn Leaper.order(self) -> Size { @rule.numerators.size }
+
+// Returns the term that's `count` after the last given one. Counts have to come in rising order.
+pub fn Leaper.term_after(edit self, count: u64) -> Fraction {
+  if @has_met_huge_term { fail OutOfReach {} }
+  @move_to(count + u64(@order()) - 1)
+  term = @term_from(@weights)
+  Fraction.of(term.numerators[0], term.denominator) else panic("a rule's lead isn't zero")
+}
+
+fn Leaper.move_to(edit self, target: u64) {
+  if target - @index > u64(steps_per_leap * @order()) {
+    @index = 0
+    @weights = first_weights(@order())
+    for bit in reverse 0..target.bit_width() {
+      @weights = @doubled(@weights)
+      if (target >> bit) % 2 == 1 { @weights = @stepped(@weights) }
+      @index = target >> bit
+      @check_size(target)
+    }
+  }
+
+  while @index < target {
+    @weights = @stepped(@weights)
+    @index += 1
+    @check_size(target)
+  }
+}
+
+// From the weights for an index, returns those for the next one.
+fn Leaper.stepped(self, take weights: Scaled) -> Scaled {
+  weights.numerators.insert(0, Integer.from_int(0))
+  @shortened(weights)
+}
+
+// From the weights for an index, returns those for twice that.
+fn Leaper.doubled(self, weights: Scaled) -> Scaled {
+  var square = List.filled(2 * @order(), Integer.from_int(0))
+  for i, a in weights.numerators {
+    square[2 * i] = square[2 * i].add(a.mul(a))
+    for j, b in weights.numerators[..i] { square[i + j] = square[i + j].add(a.mul(b).shl(1)) }
+  }
+
+  denominator = weights.denominator.mul(weights.denominator)
+  @shortened(Scaled { numerators: square, denominator })
+}
+
+// Hands each weight that's past the first r on to the r before it, as the rule says.
+fn Leaper.shortened(self, take weights: Scaled) -> Scaled {
+  lead = @rule.denominator
+  while weights.numerators.size > @order() {
+    last = weights.numerators.remove(weights.numerators.size - 1)
+    if last.is_zero() { continue }
+    if lead.to_int() != 1 {
+      for edit weight in weights.numerators { weight = weight.mul(lead) }
+      weights.denominator = weights.denominator.mul(lead)
+    }
+
+    first = weights.numerators.size - @order()
+    for at, edit weight in weights.numerators[first..] {
+      weight = weight.add(last.mul(@rule.numerators[at]))
+    }
+  }
+
+  weights.cancel(lead)
+  weights
+}
+
+// The one term that these weights give, in lowest terms.
+fn Leaper.term_from(self, weights: Scaled) -> Scaled {
+  var term = Scaled {
+    numerators: [dot(weights.numerators, @given.numerators)],
+    denominator: weights.denominator.mul(@given.denominator),
+  }
+
+  term.cancel(@rule.denominator.mul(@given.denominator))
+  term
+}
+
+// Fails only on seeing a term, up to b(target), that has over a million digits. The search finds
+// the shortest rule, so when the weights are that large, one of the next r terms is about as large.
+fn Leaper.check_size(edit self, target: u64) {
+  if not @weights.is_huge() { return }
+  var weights = copy @weights
+  for _ in 0..min(u64(@order()), target - @index + 1) {
+    if @term_from(weights).is_huge() {
+      @has_met_huge_term = true
+      fail OutOfReach {}
+    }
+
+    weights = @stepped(weights)
+  }
+}
