@@ -41,6 +41,12 @@ pub fn Modulus.reduce(self, number: Integer) -> Integer {
   floor_divide(number, @number).remainder
 }
 
+// Like `reduce`, but it keeps the sign, so that -1 stays short however long the modulus is.
+pub fn Modulus.shrink(self, number: Integer) -> Integer {
+  division = number.div_rem_truncated(@number) else panic("the modulus isn't zero")
+  division.remainder
+}
+
 // This is Euclid's algorithm. Each of its numbers is congruent to `number` times its own factor.
 fn Modulus.inverse(self, number: Integer) -> Integer? {
   claim (result is not none) == is_lowest(number.value(), @number.value())

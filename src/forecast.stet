@@ -1,4 +1,6 @@
 // Works out later terms from a confirmed rule.
+import big { Integer }
+import ./congruence { Modulus }
 import ./fraction { Fraction }
 import ./leaper { Leaper }
 import ./polynomial { value_at }
@@ -152,19 +154,32 @@ fn Runner.term_at(edit self, position: Int, request: Request) -> Fraction {
 
 // One rule's later terms. `pole` is the first position after the given ones where it divides by
 // zero.
-type Strand { runner: Runner, last_given: Int, pole: Int?, leaper: Leaper? }
+type Strand {
+  runner: Runner,
+  last_given: Int,
+  pole: Int?,
+  leaper: Leaper?,
+  // It works out remainders without the exact terms, until it meets a factor of the modulus.
+  shortcut: Leaper?,
+}
   claim (@leaper is not none) == @runner.found.rule.is_constant()
   claim @last_given == position_of(@runner.found, @runner.found.sequence.terms.size - 1)
   claim if @pole is some(stop) { is_blocked(@runner.found, stop, stop) }
 
-fn Strand.new(found: Confirmed) -> Strand {
+fn Strand.new(found: Confirmed, modulus: Modulus?) -> Strand {
   proved require 1 <= found.sequence.step <= 2
   claim result.runner.found == found
 
   last_given = found.sequence.position(found.sequence.terms.size - 1)
   pole = first_root(found.rule.lead, last_given, found.sequence.step)
   leaper: Leaper? = if found.rule.is_constant() { Leaper(found) } else { none }
-  Strand { runner: Runner(found), last_given, pole, leaper }
+  shortcut: Leaper? = if modulus is not none and found.rule.is_constant() {
+    Leaper(found, modulus)
+  } else {
+    none
+  }
+
+  Strand { runner: Runner(found), last_given, pole, leaper, shortcut }
 }
 
 // The distance may not fit in an Int, since the given terms' positions can be negative.
@@ -174,6 +189,22 @@ fn Strand.has(self, position: Int) -> Bool {
   claim result == is_in_strand(@runner.found, position)
 
   @distance_to(position) % @runner.found.sequence.step == 0
+}
+
+// How many of the strand's terms come after the given ones, up to this position.
+fn Strand.count_to(self, position: Int) -> u64 {
+  u64(@distance_to(position) / @runner.found.sequence.step)
+}
+
+// Fails for what can be told without working out any term.
+fn Strand.check_reach(self, position: Int, request: Request) {
+  proved require is_in_strand(@runner.found, position)
+  claim if fails Undetermined { position: stop } { is_blocked(@runner.found, position, stop) }
+  claim if fails OutOfReach(_) { request == :at }
+
+  if @pole is some(stop) and stop <= position { fail Undetermined { position: stop } }
+  is_too_far = @distance_to(position) > max_distance and not @runner.found.rule.is_constant()
+  if request is :at and is_too_far { fail OutOfReach {} }
 }
 
 fn Strand.term_at(edit self, position: Int, request: Request) -> Fraction {
@@ -186,18 +217,35 @@ fn Strand.term_at(edit self, position: Int, request: Request) -> Fraction {
   claim if fails Undetermined { position: stop } { is_blocked(@runner.found, position, stop) }
   claim if fails OutOfReach(_) { request == :at }
 
-  if @pole is some(stop) and stop <= position { fail Undetermined { position: stop } }
-  distance = @distance_to(position)
-  if request is :at and distance > near_distance {
-    count = u64(distance / @runner.found.sequence.step)
-    if edit @leaper is some(leaper) { return leaper.term_after(count) }
-    if distance > max_distance { fail OutOfReach {} }
-  }
-
+  @check_reach(position, request)
+  is_far = request is :at and @distance_to(position) > near_distance
+  count = @count_to(position)
+  if is_far and edit @leaper is some(leaper) { return leaper.term_after(count) }
   @runner.term_at(position, request)
 }
 
-pub type Forecast { pub readonly answer: ProofOnly<Answer>, first: Strand, second: Strand? }
+fn Strand.remainder_at(edit self, position: Int, request: Request, modulus: Modulus) -> Integer? {
+  proved require is_in_strand(@runner.found, position)
+  claim @runner.found == old @runner.found
+  claim if fails Undetermined { position: stop } { is_blocked(@runner.found, position, stop) }
+
+  @check_reach(position, request)
+  count = @count_to(position)
+  if edit @shortcut is some(shortcut) and shortcut.remainder_after(count) is some(remainder) {
+    return remainder
+  }
+
+  @shortcut = none
+  term = @term_at(position, request)
+  modulus.divide(term.numerator, term.denominator)
+}
+
+pub type Forecast {
+  pub readonly answer: ProofOnly<Answer>,
+  pub readonly modulus: Modulus?,
+  first: Strand,
+  second: Strand?,
+}
   claim covers_every_position(@answer)
   claim match @answer {
     :single(found) => @first.runner.found == found and @second is none
@@ -205,16 +253,22 @@ pub type Forecast { pub readonly answer: ProofOnly<Answer>, first: Strand, secon
       @first.runner.found == first and @second is some(strand) and strand.runner.found == second
   }
 
-pub fn Forecast.new(answer: Answer) -> Forecast {
+pub fn Forecast.new(answer: Answer, modulus: Modulus? = none) -> Forecast {
   proved require covers_every_position(answer)
   claim result.answer == answer
 
   match answer {
-    :single(found) => Forecast { answer: proof_only(answer), first: Strand(found), second: none }
+    :single(found) => Forecast {
+      answer: proof_only(answer),
+      modulus,
+      first: Strand(found, modulus),
+      second: none,
+    }
     :woven(first, second) => Forecast {
       answer: proof_only(answer),
-      first: Strand(first),
-      second: Strand(second),
+      modulus,
+      first: Strand(first, modulus),
+      second: Strand(second, modulus),
     }
   }
 }
@@ -237,4 +291,19 @@ pub fn Forecast.term_at(edit self, position: Int, request: Request) -> Fraction 
   }
 
   @first.term_at(position, request)
+}
+
+// The same for the term's remainder. It's none if the term has none.
+pub fn Forecast.remainder_at(edit self, position: Int, request: Request) -> Integer? {
+  claim @answer == old @answer
+  claim if fails Undetermined { position: stop } {
+    is_blocked(rule_for(@answer, position), position, stop)
+  }
+
+  modulus = @modulus else panic("only a forecast with a modulus is asked for remainders")
+  if edit @second is some(second) and second.has(position) {
+    return second.remainder_at(position, request, modulus)
+  }
+
+  @first.remainder_at(position, request, modulus)
 }

@@ -1,4 +1,6 @@
-import ./samples { sequence_of }
+import random
+import ./drawn { carry_on, draw_sequence }
+import ./samples { modulus_of, sequence_of }
 
 fn forecast_of(terms: Str) -> Forecast {
   :found(answer) = search.search(sequence_of(terms), 3) else panic("the sample has a rule")
@@ -33,4 +35,38 @@ test "multipliers that depend on position reach 100 million past their own stran
   expect forecast.term_at(100_000_014, :at) fails OutOfReach {}
   expect forecast.term_at(Int.max_value() - 1, :at) fails OutOfReach {}
   expect "{forecast.term_at(17, :at)}" == "256"
+}
+
+// Some share a factor with what a drawn rule divides by, at once or later. Others are about 2^64.
+const moduli: List<Text> = [
+  "2",
+  "9",
+  "53",
+  "1000",
+  "1000000007",
+  "18446744073709551557",
+  "18446744073709551615",
+  "18446744073709551616",
+  "170141183460469231731687303715884105727",
+]
+
+test "a remainder is that of the exact term, whichever others were asked for" (seed: u64) {
+  var rng = random.new(seed)
+  :found(answer) = search.search(draw_sequence(edit rng, 24), 3) else return
+  modulus = modulus_of(moduli[rng.below(moduli.size)])
+  strands: List<Confirmed> = match answer {
+    :single(found) => [found]
+    :woven(first, second) => [first, second]
+  }
+
+  var forecast = Forecast(answer, modulus)
+  share = if rng.chance(0.5) { 0.02 } else { 0.7 }
+  for found in strands {
+    for offset, term in carry_on(found, 120) {
+      if not rng.chance(share) { continue }
+      position = found.sequence.position(found.sequence.terms.size + offset)
+      expect forecast.remainder_at(position, :at)
+        == modulus.divide(term.numerator, term.denominator)
+    }
+  }
 }

@@ -4,6 +4,7 @@
 // weighted sum of those, and the same weights give b(k+j) from b(j) to b(j+r-1). So if weights are
 // read as a polynomial's coefficients, multiplying two of them adds their indexes.
 import big { Integer }
+import ./congruence { Modulus }
 import ./fit { dot }
 import ./fraction { Fraction }
 import ./reach { OutOfReach }
@@ -14,6 +15,8 @@ import ./trial { Confirmed }
 const steps_per_leap = 32
 
 pub type Leaper {
+  // With a modulus, each numerator and denominator is known only up to a multiple of it.
+  modulus: Modulus?,
   // The weights that give b(r), which are the rule's multipliers.
   rule: Scaled,
   // b(0) to b(r-1).
@@ -26,14 +29,19 @@ pub type Leaper {
   has_met_huge_term: Bool = false,
 }
 
-pub fn Leaper.new(found: Confirmed) -> Leaper {
-  rule = Scaled {
+pub fn Leaper.new(found: Confirmed, modulus: Modulus? = none) -> Leaper {
+  var rule = Scaled {
     numerators: found.rule.multipliers.reversed().map(multiplier => multiplier.at(0)),
     denominator: found.rule.lead.at(0),
   }
 
-  given = Scaled.of(found.sequence.terms.last_items(found.rule.order()))
-  Leaper { rule, given, index: 0, weights: first_weights(found.rule.order()) }
+  var given = Scaled.of(found.sequence.terms.last_items(found.rule.order()))
+  if modulus is some(m) {
+    rule.shrink(m)
+    given.shrink(m)
+  }
+
+  Leaper { modulus, rule, given, index: 0, weights: first_weights(found.rule.order()) }
 }
 
 // The weights that give b(0).
@@ -44,12 +52,27 @@ fn first_weights(order: Size) -> Scaled {
 
 fn Leaper.order(self) -> Size { @rule.numerators.size }
 
-// Returns the term that's `count` after the last given one. Counts have to come in rising order.
+// Returns the term that's `count` after the last given one.
 pub fn Leaper.term_after(edit self, count: u64) -> Fraction {
+  require @modulus is none
+
+  term = @quotient_after(count)
+  Fraction.of(term.numerators[0], term.denominator) else panic("a rule's lead isn't zero")
+}
+
+// Returns that term's remainder, or none if a denominator on the way shares a factor with the
+// modulus. The term may then still have one.
+pub fn Leaper.remainder_after(edit self, count: u64) -> Integer? {
+  modulus = copy @modulus else panic("only a leaper with a modulus is asked for remainders")
+  term = @quotient_after(count)
+  modulus.divide(term.numerators[0], term.denominator)
+}
+
+// Counts have to come in rising order.
+fn Leaper.quotient_after(edit self, count: u64) -> Scaled {
   if @has_met_huge_term { fail OutOfReach {} }
   @move_to(count + u64(@order()) - 1)
-  term = @term_from(@weights)
-  Fraction.of(term.numerators[0], term.denominator) else panic("a rule's lead isn't zero")
+  @term()
 }
 
 fn Leaper.move_to(edit self, target: u64) {
@@ -57,81 +80,77 @@ fn Leaper.move_to(edit self, target: u64) {
     @index = 0
     @weights = first_weights(@order())
     for bit in reverse 0..target.bit_width() {
-      @weights = @doubled(@weights)
-      if (target >> bit) % 2 == 1 { @weights = @stepped(@weights) }
-      @index = target >> bit
+      @double()
+      if @index < target >> bit { @step() }
       @check_size(target)
     }
   }
 
   while @index < target {
-    @weights = @stepped(@weights)
-    @index += 1
+    @step()
     @check_size(target)
   }
 }
 
-// From the weights for an index, returns those for the next one.
-fn Leaper.stepped(self, take weights: Scaled) -> Scaled {
-  weights.numerators.insert(0, Integer.from_int(0))
-  @shortened(weights)
+fn Leaper.step(edit self) {
+  @index += 1
+  @weights.numerators.insert(0, Integer.from_int(0))
+  @shorten()
 }
 
-// From the weights for an index, returns those for twice that.
-fn Leaper.doubled(self, weights: Scaled) -> Scaled {
+fn Leaper.double(edit self) {
   var square = List.filled(2 * @order(), Integer.from_int(0))
-  for i, a in weights.numerators {
+  for i, a in @weights.numerators {
     square[2 * i] = square[2 * i].add(a.mul(a))
-    for j, b in weights.numerators[..i] { square[i + j] = square[i + j].add(a.mul(b).shl(1)) }
+    for j, b in @weights.numerators[..i] { square[i + j] = square[i + j].add(a.mul(b).shl(1)) }
   }
 
-  denominator = weights.denominator.mul(weights.denominator)
-  @shortened(Scaled { numerators: square, denominator })
+  @index *= 2
+  @weights = Scaled { numerators: square, denominator: @weights.denominator.pow(2) }
+  @shorten()
 }
 
 // Hands each weight that's past the first r on to the r before it, as the rule says.
-fn Leaper.shortened(self, take weights: Scaled) -> Scaled {
+fn Leaper.shorten(edit self) {
   lead = @rule.denominator
-  while weights.numerators.size > @order() {
-    last = weights.numerators.remove(weights.numerators.size - 1)
+  for first in reverse 0..@weights.numerators.size - @order() {
+    last = @weights.numerators.remove(first + @order())
     if last.is_zero() { continue }
     if lead.to_int() != 1 {
-      for edit weight in weights.numerators { weight = weight.mul(lead) }
-      weights.denominator = weights.denominator.mul(lead)
+      for edit weight in @weights.numerators { weight = weight.mul(lead) }
+      @weights.denominator = @weights.denominator.mul(lead)
     }
 
-    first = weights.numerators.size - @order()
-    for at, edit weight in weights.numerators[first..] {
+    for at, edit weight in @weights.numerators[first..] {
       weight = weight.add(last.mul(@rule.numerators[at]))
     }
   }
 
-  weights.cancel(lead)
-  weights
+  if @modulus is some(modulus) { @weights.shrink(modulus) } else { @weights.cancel(lead) }
 }
 
-// The one term that these weights give, in lowest terms.
-fn Leaper.term_from(self, weights: Scaled) -> Scaled {
+// Returns b(index) alone. If it's exact, it's in lowest terms.
+fn Leaper.term(self) -> Scaled {
   var term = Scaled {
-    numerators: [dot(weights.numerators, @given.numerators)],
-    denominator: weights.denominator.mul(@given.denominator),
+    numerators: [dot(@weights.numerators, @given.numerators)],
+    denominator: @weights.denominator.mul(@given.denominator),
   }
 
-  term.cancel(@rule.denominator.mul(@given.denominator))
+  if @modulus is none { term.cancel(@rule.denominator.mul(@given.denominator)) }
   term
 }
 
 // Fails only on seeing a term, up to b(target), that has over a million digits. The search finds
 // the shortest rule, so when the weights are that large, one of the next r terms is about as large.
 fn Leaper.check_size(edit self, target: u64) {
-  if not @weights.is_huge() { return }
-  var weights = copy @weights
+  if @modulus is not none or not @weights.is_huge() { return }
+  var ahead = copy self
   for _ in 0..min(u64(@order()), target - @index + 1) {
-    if @term_from(weights).is_huge() {
+    if ahead.term().is_huge() {
       @has_met_huge_term = true
       fail OutOfReach {}
     }
 
-    weights = @stepped(weights)
+    ahead.step()
   }
 }

@@ -1,4 +1,5 @@
 // The command: reads the terms, and prints what it finds.
+import big { Integer }
 import cli
 import io
 import system
@@ -58,25 +59,25 @@ fn complain(exit_code: u8, message: Str) -> u8 {
 fn print_later_terms(answer: Answer, next_position: Int, options: Options) -> u8 {
   proved require covers_every_position(answer)
 
-  var forecast = Forecast(answer), is_complete = true
+  var forecast = Forecast(answer, options.modulus), is_complete = true
   end = next_position + options.next
   for position in next_position..end {
-    if not print_term(edit forecast, position, :next, options.modulus) { is_complete = false }
+    if not print_term(edit forecast, position, :next) { is_complete = false }
   }
 
   var distant = options.at.filter(position => position >= end).sorted()
   distant.dedup()
   for position in distant {
-    if not print_term(edit forecast, position, :at, options.modulus) { is_complete = false }
+    if not print_term(edit forecast, position, :at) { is_complete = false }
   }
 
   if is_complete { 0 } else { term_undetermined }
 }
 
 // Returns false if the line doesn't give what was asked for.
-fn print_term(edit forecast: Forecast, position: Int, request: Request, modulus: Modulus?) -> Bool {
+fn print_term(edit forecast: Forecast, position: Int, request: Request) -> Bool {
   claim forecast.answer == old forecast.answer
-  claim if modulus is none {
+  claim if old forecast.modulus is none {
     if result {
       any term: Fraction {
         io.printed() == "a({position}) = {term}\n"
@@ -94,35 +95,40 @@ fn print_term(edit forecast: Forecast, position: Int, request: Request, modulus:
     }
   }
 
-  term = forecast.term_at(position, request) catch e {
+  {
+    if copy forecast.modulus is some(modulus) {
+      return print_remainder(position, forecast.remainder_at(position, request), modulus)
+    }
+
+    term = forecast.term_at(position, request)
+    Console.print("a({position}) = {term}")
+    true
+  } catch e {
     match e {
       Undetermined { position: stop } =>
         Console.print("a({position}) isn't predicted: the rule divides by zero at n = {stop}")
       OutOfReach {} => Console.print("a({position}) isn't predicted: it's out of reach")
     }
 
-    return false
+    false
+  }
+}
+
+fn print_remainder(position: Int, remainder: Integer?, modulus: Modulus) -> Bool {
+  if remainder is some(number) {
+    Console.print("a({position}) = {number} (mod {modulus})")
+  } else {
+    Console.print("a({position}) has no remainder modulo {modulus}")
   }
 
-  given = modulus else {
-    Console.print("a({position}) = {term}")
-    return true
-  }
-
-  remainder = given.divide(term.numerator, term.denominator) else {
-    Console.print("a({position}) has no remainder modulo {given}")
-    return false
-  }
-
-  Console.print("a({position}) = {remainder} (mod {given})")
-  true
+  remainder is not none
 }
 
 fn run(sequence: Sequence, options: Options) -> u8 {
   proved require sequence.step == 1
 
   // A term is predicted only by the answer that the search found, and that the report states.
-  claim before print_term(forecast, _, _, _) {
+  claim before print_term(forecast, _, _) {
     any search.search(searched, _) returned :found(answer) {
       searched == sequence and forecast.answer == answer and report.answer_found(answer) called
     }

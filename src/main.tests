@@ -330,3 +330,30 @@ test "where one strand's terms grow out of reach, the other's are still given" w
       )
   })
 }
+
+test "constant multipliers give a remainder at any position" with scenarios {
+  with_tool(() => {
+    expect later_lines(
+      "0 1 1 2 3 5 8 13 --mod 1000000007 --at 1000000000000000000 --at 100 --next 1"
+    )
+      == (
+        0,
+        """
+          a(8) = 21 (mod 1000000007)
+          a(100) = 687995182 (mod 1000000007)
+          a(1000000000000000000) = 209783453 (mod 1000000007)
+          """,
+      )
+    modulus = "1" + "0".repeat(30)
+    options = "--first 1 --mod {modulus} --next 1 --at 1000000000000000000 --at 1000000000000000001"
+    expect later_lines("7 1 2 -1/3 4 1/9 8 -1/27 16 1/81 32 {options}")
+      == (
+        0,
+        """
+          a(12) = 893004115226337448559670781893 (mod {modulus})
+          a(1000000000000000000) = 266417982829999999999999999997 (mod {modulus})
+          a(1000000000000000001) = 835311563087743740081787109376 (mod {modulus})
+          """,
+      )
+  })
+}

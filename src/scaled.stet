@@ -1,5 +1,6 @@
 // Fractions over one denominator. They can be added up and multiplied without any division.
 import big { Integer }
+import ./congruence { Modulus }
 import ./fraction { Fraction, divide_exactly, gcd }
 import ./reach
 
@@ -32,6 +33,12 @@ pub fn Scaled.cancel(edit self, base: Integer) {
     @denominator = divide_exactly(@denominator, common)
     common = gcd(common.mul(common), @denominator)
   }
+}
+
+// Takes multiples of the modulus out of each number.
+pub fn Scaled.shrink(edit self, modulus: Modulus) {
+  for edit numerator in @numerators { numerator = modulus.shrink(numerator) }
+  @denominator = modulus.shrink(@denominator)
 }
 
 pub fn Scaled.is_huge(self) -> Bool {
