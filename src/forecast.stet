@@ -8,6 +8,7 @@ import ./reach { OutOfReach, Request, is_huge, max_distance }
 import ./recurrence { Recurrence, determines }
 import ./roots { first_root }
 import ./search { Answer }
+import ./shortcut { Shortcut }
 import ./trial { Confirmed }
 
 // The rule would divide by zero at this position, so it gives no term there or after.
@@ -159,8 +160,8 @@ type Strand {
   last_given: Int,
   pole: Int?,
   leaper: Leaper?,
-  // It works out remainders without the exact terms, until it meets a factor of the modulus.
-  shortcut: Leaper?,
+  // It's dropped once it meets a factor of the modulus.
+  shortcut: Shortcut?,
 }
   claim (@leaper is not none) == @runner.found.rule.is_constant()
   claim @last_given == position_of(@runner.found, @runner.found.sequence.terms.size - 1)
@@ -173,12 +174,7 @@ fn Strand.new(found: Confirmed, modulus: Modulus?) -> Strand {
   last_given = found.sequence.position(found.sequence.terms.size - 1)
   pole = first_root(found.rule.lead, last_given, found.sequence.step)
   leaper: Leaper? = if found.rule.is_constant() { Leaper(found) } else { none }
-  shortcut: Leaper? = if modulus is not none and found.rule.is_constant() {
-    Leaper(found, modulus)
-  } else {
-    none
-  }
-
+  shortcut = modulus.map(given => Shortcut(found, given))
   Strand { runner: Runner(found), last_given, pole, leaper, shortcut }
 }
 

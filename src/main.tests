@@ -357,3 +357,16 @@ test "constant multipliers give a remainder at any position" with scenarios {
       )
   })
 }
+
+test "multipliers that depend on position give far remainders, within their reach" with scenarios {
+  with_tool(() => {
+    expect later_lines("1 1 2 5 14 42 132 429 --mod 1000000007 --at 1000000 --at 100000008")
+      == (
+        4,
+        """
+          a(1000000) = 70646122 (mod 1000000007)
+          a(100000008) isn't predicted: it's out of reach
+          """,
+      )
+  })
+}
