@@ -153,18 +153,21 @@ fn Runner.term_at(edit self, position: Int, request: Request) -> Fraction {
   @recent[@found.rule.order()]
 }
 
-// One rule's later terms. `pole` is the first position after the given ones where it divides by
-// zero.
+// One rule's later terms.
 type Strand {
   runner: Runner,
   last_given: Int,
-  pole: Int?,
+  // The first position after that, and up to `searched_to`, where the rule divides by zero.
+  pole: Int? = none,
+  searched_to: Int,
   leaper: Leaper?,
   // It's dropped once it meets a factor of the modulus.
   shortcut: Shortcut?,
 }
   claim (@leaper is not none) == @runner.found.rule.is_constant()
   claim @last_given == position_of(@runner.found, @runner.found.sequence.terms.size - 1)
+  claim @searched_to >= @last_given
+  claim is_in_strand(@runner.found, @searched_to) or @searched_to == Int.max_value()
   claim if @pole is some(stop) { is_blocked(@runner.found, stop, stop) }
 
 fn Strand.new(found: Confirmed, modulus: Modulus?) -> Strand {
@@ -172,10 +175,9 @@ fn Strand.new(found: Confirmed, modulus: Modulus?) -> Strand {
   claim result.runner.found == found
 
   last_given = found.sequence.position(found.sequence.terms.size - 1)
-  pole = first_root(found.rule.lead, last_given, found.sequence.step)
   leaper: Leaper? = if found.rule.is_constant() { Leaper(found) } else { none }
   shortcut = modulus.map(given => Shortcut(found, given))
-  Strand { runner: Runner(found), last_given, pole, leaper, shortcut }
+  Strand { runner: Runner(found), last_given, searched_to: last_given, leaper, shortcut }
 }
 
 // The distance may not fit in an Int, since the given terms' positions can be negative.
@@ -193,10 +195,18 @@ fn Strand.count_to(self, position: Int) -> u64 {
 }
 
 // Fails for what can be told without working out any term.
-fn Strand.check_reach(self, position: Int, request: Request) {
+fn Strand.check_reach(edit self, position: Int, request: Request) {
   proved require is_in_strand(@runner.found, position)
+  claim @runner.found == old @runner.found
   claim if fails Undetermined { position: stop } { is_blocked(@runner.found, position, stop) }
   claim if fails OutOfReach(_) { request == :at }
+
+  if @pole is none and position > @searched_to {
+    // Looking twice as far as is needed saves a search for each term of a long run.
+    end = Int(min(@distance_to(position) + position, Int.max_value()))
+    @pole = first_root(@runner.found.rule.lead, @searched_to, end, @runner.found.sequence.step)
+    @searched_to = end
+  }
 
   if @pole is some(stop) and stop <= position { fail Undetermined { position: stop } }
   is_too_far = @distance_to(position) > max_distance and not @runner.found.rule.is_constant()

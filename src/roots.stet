@@ -20,17 +20,17 @@ fn point_of(polynomial: Polynomial, n: Int) -> Point {
   Point { n, sign_changes: signs.size - 1 }
 }
 
-// Returns the first root among `after + step`, `after + 2*step` and so on, as far as an Int goes.
+// Returns the first root among `after + step`, `after + 2*step` and so on, up to `last`.
 // The polynomial mustn't be zero everywhere.
-pub fn first_root(polynomial: Polynomial, after: Int, step: Int) -> Int? {
-  require step > 0
+pub fn first_root(polynomial: Polynomial, after: Int, last: Int, step: Int) -> Int? {
+  require after <= last, step > 0
   claim if result is some(n) {
     value_at(polynomial.coefficients, n) == 0 and n > after and (n - after) % step == 0
   }
 
   // There's none up to `low`. The rest is in stretches, of which `ends` has the nearest last.
   var low = point_of(polynomial, after)
-  var ends: List<Point> = [point_of(polynomial, Int.max_value())]
+  var ends: List<Point> = [point_of(polynomial, last)]
   while ends.pop() is some(high) {
     middle = Int((i128(low.n) + high.n) >> 1)
     if high.sign_changes < low.sign_changes and low.n < middle {

@@ -34,12 +34,14 @@ test "finds the first planted root, among repeated, fractional and complex ones"
     }
   }
 
-  expect first_root(polynomial, after, step)
-    == roots.filter(root => root > after and (root - after) % step == 0).min()
+  for last in [after, after + 2, max(after, centers[1]), Int.max_value()] {
+    expect first_root(polynomial, after, last, step)
+      == roots.filter(root => after < root <= last and (root - after) % step == 0).min()
+  }
 }
 
 test "the search goes from a negative position to the last one" {
   polynomial = times(polynomial_of([1]), 1, Int.max_value())
-  expect first_root(polynomial, -5, 2) == Int.max_value()
-  expect first_root(polynomial, -4, 2) is none
+  expect first_root(polynomial, -5, Int.max_value(), 2) == Int.max_value()
+  expect first_root(polynomial, -4, Int.max_value(), 2) is none
 }
