@@ -71,14 +71,15 @@ pub spec fn rule_for(answer: Answer, position: Int) -> Confirmed {
   }
 }
 
-// Up to this many positions past the given terms, there's little to gain by a leap.
-const near_distance = 1000
+// Up to this many positions past the given terms, there's little to gain by a leap. Longer
+// coefficients make the terms grow sooner.
+fn near_distance(rule: Recurrence) -> Int { 1000 / rule.coefficient_words() }
 
 // The exact term at this position is worked out one by one, and not by a leap.
 pub spec fn is_stepped(found: Confirmed, position: Int, request: Request) -> Bool {
   request == :next
     or not found.rule.is_constant()
-    or position - position_of(found, found.sequence.terms.size - 1) <= near_distance
+    or position - position_of(found, found.sequence.terms.size - 1) <= near_distance(found.rule)
 }
 
 // Carries one rule forward. It keeps only the terms that the rule reaches back to, so that a
@@ -224,7 +225,7 @@ fn Strand.term_at(edit self, position: Int, request: Request) -> Fraction {
   claim if fails OutOfReach(_) { request == :at }
 
   @check_reach(position, request)
-  is_far = request is :at and @distance_to(position) > near_distance
+  is_far = request is :at and @distance_to(position) > near_distance(@runner.found.rule)
   count = @count_to(position)
   if is_far and edit @leaper is some(leaper) { return leaper.term_after(count) }
   @runner.term_at(position, request)

@@ -8,11 +8,15 @@ import ./congruence { Modulus }
 import ./fit { dot }
 import ./fraction { Fraction }
 import ./reach { OutOfReach }
+import ./recurrence { Recurrence }
 import ./scaled { Scaled }
 import ./trial { Confirmed }
 
-// A leap takes as long as some 32 single steps for each term that the rule reaches back.
-const steps_per_leap = 32
+// About how many single steps take as long as a leap. It's fewer if long coefficients slow each
+// one.
+fn steps_per_leap(rule: Recurrence) -> u64 {
+  u64(32 * rule.order() / rule.coefficient_words().ceil_div(32))
+}
 
 pub type Leaper {
   // With a modulus, each numerator and denominator is known only up to a multiple of it.
@@ -21,6 +25,7 @@ pub type Leaper {
   rule: Scaled,
   // b(0) to b(r-1).
   given: Scaled,
+  steps_per_leap: u64,
   // The weights that give b(index).
   index: u64,
   weights: Scaled,
@@ -41,7 +46,14 @@ pub fn Leaper.new(found: Confirmed, modulus: Modulus? = none) -> Leaper {
     given.shrink(m)
   }
 
-  Leaper { modulus, rule, given, index: 0, weights: first_weights(found.rule.order()) }
+  Leaper {
+    modulus,
+    rule,
+    given,
+    steps_per_leap: steps_per_leap(found.rule),
+    index: 0,
+    weights: first_weights(found.rule.order()),
+  }
 }
 
 // The weights that give b(0).
@@ -76,7 +88,7 @@ fn Leaper.quotient_after(edit self, count: u64) -> Scaled {
 }
 
 fn Leaper.move_to(edit self, target: u64) {
-  if target - @index > u64(steps_per_leap * @order()) {
+  if target - @index > @steps_per_leap {
     @index = 0
     @weights = first_weights(@order())
     for bit in reverse 0..target.bit_width() {

@@ -18,6 +18,18 @@ pub fn Recurrence.is_constant(self) -> Bool {
   @lead.is_constant() and @multipliers.all(multiplier => multiplier.is_constant())
 }
 
+// How many 64-bit words its longest coefficient takes.
+pub fn Recurrence.coefficient_words(self) -> Size {
+  claim result >= 1
+
+  var words: Size = 1
+  for polynomial in [@lead] + @multipliers {
+    for value in polynomial.coefficients { words = max(words, value.magnitude.limbs.size) }
+  }
+
+  words
+}
+
 // The first `count` summands of the right side add up to `sum_numerator / sum_denominator`.
 pub spec fn sum_denominator(earlier: [Fraction], count: Int) -> Int {
   if not (0 < count <= earlier.size) { return 1 }

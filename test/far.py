@@ -19,12 +19,12 @@ EASY = 999_999_937 * 999_999_929  # This has 18 digits, and no factor near ten m
 MODULI = [None, None, 2, 6, 49, 1000, 1009, EASY, 2**64 - 1, 2**64, 2**127 - 1, 10**40]
 
 
-def run(terms, positions, modulus=None, options=()):
+def run(terms, positions, modulus=None, options=(), seconds=10):
     """Returns the exit code and the lines for later terms. The ticket allows ten seconds."""
     command = [os.environ["PROGRAM"], *options, *(f"--at={n}" for n in positions)]
     command += [f"--mod={modulus}"] if modulus else []
     given = " ".join(map(str, terms))
-    done = subprocess.run(command, input=given, capture_output=True, text=True, timeout=10)
+    done = subprocess.run(command, input=given, capture_output=True, text=True, timeout=seconds)
     return done.returncode, [line for line in done.stdout.splitlines() if line.startswith("a(")]
 
 
@@ -33,7 +33,8 @@ def line(n, term, modulus):
         return f"a({n}) = {term}"
     if math.gcd(term.denominator, modulus) > 1:
         return f"a({n}) has no remainder modulo {modulus}"
-    return f"a({n}) = {term.numerator * pow(term.denominator, -1, modulus) % modulus} (mod {modulus})"
+    remainder = term.numerator * pow(term.denominator, -1, modulus) % modulus
+    return f"a({n}) = {remainder} (mod {modulus})"
 
 
 def out_of_reach(n):
@@ -96,6 +97,16 @@ def check_twenty_constants():
     assert run([n**18 for n in range(60)], [LAST]) == (0, [line(LAST, LAST**18, None)])
 
 
+def check_long_coefficients():
+    for digits in [240, 400]:
+        roots = [10**digits // divisor for divisor in range(2, 21)]
+        terms = [sum(root**n for root in roots) for n in range(50)]
+        n = 250_000 // digits
+        assert run(terms, [n]) == (0, [line(n, sum(root**n for root in roots), None)])
+    ratio = Fraction(10**3000 + 1, 10**3000 - 1)
+    assert run([ratio**n for n in range(7)], [1000]) == (4, [out_of_reach(1000)])
+
+
 def check_twenty_by_position(order, degree):
     def term(n, modulus=None):
         top = sum(pow(root, n, modulus) for root in range(2, 2 + order))
@@ -126,9 +137,10 @@ def check_the_edge_of_reach():
     terms = [Fraction(3, 2) ** n + Fraction(1, 7) for n in range(10)]
     assert run(terms, [LAST], 10) == (4, [out_of_reach(LAST)])
 
+    # This is ten times as far as the ticket gives a time for.
     terms = [Fraction(1, n + 1) for n in range(8)]
     far = 7 + 10**8
-    assert run(terms, [far, far + 1], EASY) == (
+    assert run(terms, [far, far + 1], EASY, seconds=60) == (
         4,
         [line(far, Fraction(1, far + 1), EASY), out_of_reach(far + 1)],
     )
@@ -139,6 +151,7 @@ for seed in range(int(sys.argv[1]) if len(sys.argv) > 1 else 60):
     seen.update(check_planted(seed))
 assert len(seen) == 4, f"some kind of line was never drawn: {seen}"
 check_twenty_constants()
+check_long_coefficients()
 for order, degree in [(9, 1), (4, 3), (1, 9)]:
     check_twenty_by_position(order, degree)
 check_whole_terms_of_a_rule_that_divides()
