@@ -56,14 +56,64 @@ fn Modulus.inverse(self, number: Integer) -> Integer? {
 
   var larger = copy @number, larger_factor = Integer.from_int(0)
   var smaller = @reduce(number), smaller_factor = Integer.from_int(1)
+  spec x = number.value()
+  spec m = @number.value()
+  spec turns = (x - smaller.value()) / m
+  spec var larger_turns = 1, smaller_turns = -turns
+  spec var x_mix = Mix { larger: turns, smaller: 1 }, m_mix = Mix { larger: 1, smaller: 0 }
   while not smaller.is_zero() {
+    // The pair can be made from x and m, and they from it, so the two have the same common factors.
+    invariant larger.value() == larger_factor.value() * x + larger_turns * m
+    invariant smaller.value() == smaller_factor.value() * x + smaller_turns * m
+    invariant x == x_mix.larger * larger.value() + x_mix.smaller * smaller.value()
+    invariant m == m_mix.larger * larger.value() + m_mix.smaller * smaller.value()
+    invariant 0 <= smaller.value() < larger.value()
+
     division = floor_divide(larger, smaller)
+    spec quotient = division.quotient.value()
     larger = replace(edit smaller, division.remainder)
     larger_factor = larger_factor.sub(division.quotient.mul(smaller_factor))
     swap(edit larger_factor, edit smaller_factor)
+    spec next_turns = larger_turns - quotient * smaller_turns
+    spec larger_turns = smaller_turns
+    spec smaller_turns = next_turns
+    spec x_mix = x_mix.after(quotient)
+    spec m_mix = m_mix.after(quotient)
   }
 
-  if larger.to_int() == 1 { larger_factor } else { none }
+  if larger.to_int() != 1 {
+    proof shares_a_factor(x, m, Factor { value: larger.value() }, x_mix.larger, m_mix.larger)
+    return none
+  }
+
+  proof shares_no_factor(x, m, larger_factor.value(), larger_turns)
+  proof big.congruent_by_multiple(x * larger_factor.value(), 1, -larger_turns, m)
+  larger_factor
+}
+
+// How many of each of Euclid's two numbers make up another number.
+spec data Mix { larger: Int, smaller: Int }
+
+spec fn Mix.after(self, quotient: Int) -> Mix {
+  Mix { larger: @larger * quotient + @smaller, smaller: @larger }
+}
+
+proof fn shares_a_factor(a: Int, b: Int, factor: Factor, a_part: Int, b_part: Int) {
+  require factor.value > 1, a == a_part * factor.value, b == b_part * factor.value
+  claim not is_lowest(a, b)
+
+  prove is_common_factor(factor.value, a, b)
+}
+
+proof fn shares_no_factor(a: Int, b: Int, a_count: Int, b_count: Int) {
+  require a_count * a + b_count * b == 1
+  claim is_lowest(a, b)
+
+  prove every factor: Factor {
+    if is_common_factor(factor.value, a, b) { factor.value == 1 }
+  } by {
+    prove factor.value * (a_count * (a / factor.value) + b_count * (b / factor.value)) == 1
+  }
 }
 
 fn floor_divide(number: Integer, divisor: Integer) -> big.Division {

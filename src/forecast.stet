@@ -1,7 +1,7 @@
 // Works out later terms from a confirmed rule.
 import big { Integer }
 import ./congruence { Modulus }
-import ./fraction { Fraction }
+import ./fraction { Fraction, is_lowest }
 import ./leaper { Leaper }
 import ./polynomial { value_at }
 import ./reach { OutOfReach, Request, is_huge, max_distance }
@@ -47,6 +47,14 @@ pub spec fn is_blocked(found: Confirmed, position: Int, stop: Int) -> Bool {
     and position_of(found, found.sequence.terms.size) <= stop <= position
     and is_in_strand(found, stop)
     and is_in_strand(found, position)
+}
+
+// The denominator of the term at this position shares a factor with the modulus.
+pub spec fn has_no_remainder(found: Confirmed, position: Int, modulus: Modulus) -> Bool {
+  any term: Fraction {
+    reaches(found, position, term)
+      and not is_lowest(term.denominator.value(), modulus.number.value())
+  }
 }
 
 pub spec fn is_in_strand(found: Confirmed, position: Int) -> Bool {
@@ -235,6 +243,10 @@ fn Strand.remainder_at(edit self, position: Int, request: Request, modulus: Modu
   proved require is_in_strand(@runner.found, position)
   claim @runner.found == old @runner.found
   claim if fails Undetermined { position: stop } { is_blocked(@runner.found, position, stop) }
+  claim if fails OutOfReach(_) { request == :at }
+  claim if succeeds and result is none and is_stepped(@runner.found, position, request) {
+    has_no_remainder(@runner.found, position, modulus)
+  }
 
   @check_reach(position, request)
   count = @count_to(position)
@@ -305,6 +317,14 @@ pub fn Forecast.remainder_at(edit self, position: Int, request: Request) -> Inte
   claim @answer == old @answer
   claim if fails Undetermined { position: stop } {
     is_blocked(rule_for(@answer, position), position, stop)
+  }
+
+  claim if fails OutOfReach(_) { request == :at }
+
+  claim if succeeds
+      and result is none
+      and is_stepped(rule_for(@answer, position), position, request) {
+    @modulus is some(given) and has_no_remainder(rule_for(@answer, position), position, given)
   }
 
   modulus = @modulus else panic("only a forecast with a modulus is asked for remainders")

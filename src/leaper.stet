@@ -33,6 +33,7 @@ pub type Leaper {
   // reach.
   has_met_huge_term: Bool = false,
 }
+  claim @modulus is none or not @has_met_huge_term
 
 pub fn Leaper.new(found: Confirmed, modulus: Modulus? = none) -> Leaper {
   var rule = Scaled {
@@ -75,6 +76,8 @@ pub fn Leaper.term_after(edit self, count: u64) -> Fraction {
 // Returns that term's remainder, or none if a denominator on the way shares a factor with the
 // modulus. The term may then still have one.
 pub fn Leaper.remainder_after(edit self, count: u64) -> Integer? {
+  claim succeeds
+
   modulus = copy @modulus else panic("only a leaper with a modulus is asked for remainders")
   term = @quotient_after(count)
   modulus.divide(term.numerators[0], term.denominator)
