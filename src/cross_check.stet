@@ -28,6 +28,8 @@ pub fn is_cross_checked(rule: Sketch, sequence: Reduced) -> Bool {
   // For each equation that can't be spared yet, a vector that meets all the others, but not it.
   var rivals = List<List<Residue>>()
   for factors in equations {
+    invariant modulus.bounds_each(solutions) and modulus.bounds_each(rivals)
+
     if solutions.find_where(solution => modulus.dot(solution, factors) != 0) is some(at) {
       pivot = solutions.remove(at)
       cancel_errors(edit solutions, pivot, factors, modulus)
@@ -50,6 +52,9 @@ fn cancel_errors(
   factors: [Residue],
   modulus: Modulus,
 ) {
+  proved require modulus.bounds_each(vectors)
+  claim modulus.bounds_each(vectors)
+
   scale = modulus.inverse(modulus.dot(pivot, factors))
   for edit vector in vectors {
     share = modulus.multiply(modulus.dot(vector, factors), scale)

@@ -2,13 +2,23 @@
 import big { Integer }
 import random { Rng }
 
-// It's below its prime. Guarding that in the inner loops would slow a long search.
+// It's below its prime. A guard would slow the inner loops, so each function proves that instead.
 pub type Residue = u64
 
 type Odd61 = u64 where 1 << 60 < it < 1 << 61
 
 // `reciprocal` is 2^123 / prime, which lets a product be reduced without dividing.
 pub type Modulus { pub readonly prime: Odd61, reciprocal: u64 }
+  claim @reciprocal * @prime <= 1 << 123 < (@reciprocal + 1) * @prime
+
+// Each of these numbers is below the prime.
+pub spec fn Modulus.bounds(self, values: [Residue]) -> Bool {
+  every value in values { value < @prime }
+}
+
+pub spec fn Modulus.bounds_each(self, vectors: [List<Residue>]) -> Bool {
+  every vector in vectors { @bounds(vector) }
+}
 
 fn Modulus.new(prime: Odd61) -> Modulus {
   Modulus { prime, reciprocal: u64(1 << 59).div_wide(0, prime).0 }
@@ -29,6 +39,8 @@ fn Modulus.is_prime(self) -> Bool {
 }
 
 fn Modulus.passes_for(self, base: Residue) -> Bool {
+  proved require base < @prime
+
   twos = (@prime - 1).trailing_zeros()
   var value = @power(base, (@prime - 1) >> twos)
   if value == 1 { return true }
@@ -40,28 +52,69 @@ fn Modulus.passes_for(self, base: Residue) -> Bool {
   false
 }
 
-pub fn Modulus.add(self, a: Residue, b: Residue) -> Residue { @fold(a +% b) }
+pub fn Modulus.add(self, a: Residue, b: Residue) -> Residue {
+  proved require a < @prime, b < @prime
+  claim result < @prime
 
-pub fn Modulus.subtract(self, a: Residue, b: Residue) -> Residue { @fold(a +% @prime -% b) }
+  @fold(a +% b)
+}
+
+pub fn Modulus.subtract(self, a: Residue, b: Residue) -> Residue {
+  proved require a < @prime, b < @prime
+  claim result < @prime
+
+  @fold(a +% @prime -% b)
+}
 
 // This is Barrett's method. The quotient is at most one too low, so the remainder fits in a u64.
 pub inline fn Modulus.multiply(self, a: Residue, b: Residue) -> Residue {
+  proved require a < @prime, b < @prime
+  claim result < @prime
+
   low = a *% b
-  quotient = ((a.mul_high(b) << 5) | (low >> 59)).mul_high(@reciprocal)
+  top = (a.mul_high(b) << 5) | (low >> 59)
+  quotient = top.mul_high(@reciprocal)
+  prove a * b < 1 << 122
+  prove top == a * b / (1 << 59)
+  proof barrett_is_close(a * b, @prime, @reciprocal, top, quotient)
+  prove low -% quotient *% @prime == a * b - quotient * @prime
   @fold(low -% quotient *% @prime)
 }
 
+proof fn barrett_is_close(product: Int, prime: Int, reciprocal: Int, top: Int, quotient: Int) {
+  require 0 <= product < 1 << 122, 1 << 60 < prime < 1 << 61
+  require reciprocal * prime <= 1 << 123 < (reciprocal + 1) * prime
+  require top == product / (1 << 59), quotient == top * reciprocal / (1 << 64)
+  claim 0 <= product - quotient * prime < 2 * prime
+
+  prove top * reciprocal * prime <= top * (1 << 123)
+  prove top * (1 << 123) <= top * reciprocal * prime + top * prime
+  prove quotient * (1 << 64) * prime <= top * reciprocal * prime
+  prove top * reciprocal * prime < (quotient + 1) * (1 << 64) * prime
+  prove top * prime <= (1 << 63) * prime
+}
+
 // Reduces a number that's below twice the prime. Where the difference wraps, it's the larger one.
-fn Modulus.fold(self, number: u64) -> Residue { min(number, number -% @prime) }
+fn Modulus.fold(self, number: u64) -> Residue {
+  proved require number < 2 * @prime
+  claim result < @prime
+
+  min(number, number -% @prime)
+}
 
 // By Fermat's little theorem, this is `value` to the power `prime - 2`.
 pub fn Modulus.inverse(self, value: Residue) -> Residue {
   require value != 0
+  proved require value < @prime
+  claim result < @prime
 
   if value == 1 { 1 } else { @power(value, @prime - 2) }
 }
 
 fn Modulus.power(self, base: Residue, exponent: u64) -> Residue {
+  proved require base < @prime
+  claim result < @prime
+
   var product: Residue = 1, square = base, rest = exponent
   while rest > 0 {
     if rest % 2 == 1 { product = @multiply(product, square) }
@@ -72,9 +125,15 @@ fn Modulus.power(self, base: Residue, exponent: u64) -> Residue {
   product
 }
 
-pub fn Modulus.of_int(self, number: Int) -> Residue { u64(number.floor_mod(Int(@prime))) }
+pub fn Modulus.of_int(self, number: Int) -> Residue {
+  claim result < @prime
+
+  u64(number.floor_mod(Int(@prime)))
+}
 
 pub fn Modulus.of_integer(self, number: Integer) -> Residue {
+  claim result < @prime
+
   var rest: Residue = 0
   for limb in reverse number.magnitude.limbs { rest = rest.div_wide(limb, @prime).1 }
   if number.negative { @subtract(0, rest) } else { rest }
@@ -82,18 +141,24 @@ pub fn Modulus.of_integer(self, number: Integer) -> Residue {
 
 // A polynomial's value at n. Its constant comes first.
 pub fn Modulus.evaluate(self, coefficients: [Residue], n: Residue) -> Residue {
+  proved require @bounds(coefficients), n < @prime
+  claim result < @prime
+
   var total: Residue = 0
   for coefficient in reverse coefficients { total = @add(@multiply(total, n), coefficient) }
   total
 }
 
 pub fn unit_vector(size: Size, at: Size) -> List<Residue> {
+  claim every value in result { value <= 1 }
+
   List.filled_by(size, column => Residue(if column == at { 1 } else { 0 }))
 }
 
 // It adds up the two halves of each product, and reduces just once.
 pub fn Modulus.dot(self, a: [Residue], b: [Residue]) -> Residue {
   require a.size == b.size
+  claim result < @prime
 
   var lows: i128 = 0, highs: i128 = 0
   for index, value in a {
@@ -109,12 +174,30 @@ pub fn Modulus.dot(self, a: [Residue], b: [Residue]) -> Residue {
 // each quotient, or one less, by a single multiplication.
 pub fn Modulus.subtract_multiple(self, edit values: [Residue], others: [Residue], factor: Residue) {
   require values.size == others.size
+  proved require @bounds(values), factor < @prime
+  claim @bounds(values)
 
   if factor == 0 { return }
   negated = @subtract(0, factor)
   ratio = negated.div_wide(0, @prime).0
   for index, edit value in values {
+    invariant @bounds(values)
+
     other = others[index]
-    value = @add(value, @fold(negated *% other -% ratio.mul_high(other) *% @prime))
+    quotient = ratio.mul_high(other)
+    proof shoup_is_close(negated, other, @prime, ratio, quotient)
+    prove negated *% other -% quotient *% @prime == negated * other - quotient * @prime
+    value = @add(value, @fold(negated *% other -% quotient *% @prime))
   }
+}
+
+proof fn shoup_is_close(factor: Int, other: Int, prime: Int, ratio: Int, quotient: Int) {
+  require 0 <= other < 1 << 64, prime > 0, ratio >= 0
+  require ratio * prime <= factor * (1 << 64) < (ratio + 1) * prime
+  require quotient == ratio * other / (1 << 64)
+  claim 0 <= factor * other - quotient * prime < 2 * prime
+
+  prove ratio * prime * other <= factor * (1 << 64) * other <= (ratio + 1) * prime * other
+  prove quotient * (1 << 64) * prime <= ratio * other * prime < (quotient + 1) * (1 << 64) * prime
+  prove prime * other < prime * (1 << 64)
 }

@@ -10,8 +10,12 @@ import ./fit { Shape }
 import ./modular { Modulus, Residue }
 import ./sequence { Sequence }
 
-pub data Reduced { modulus: Modulus, positions: List<Residue>, terms: List<Residue> }
-  where positions.size == terms.size
+pub type Reduced {
+  pub readonly modulus: Modulus,
+  pub readonly positions: List<Residue>,
+  pub readonly terms: List<Residue>,
+} where positions.size == terms.size
+  claim @modulus.bounds(@positions) and @modulus.bounds(@terms)
 
 pub fn Reduced.new(sequence: Sequence) -> Reduced {
   var reductions = Reductions(sequence)
@@ -61,6 +65,8 @@ pub fn Reduced.prefix(self, count: Size) -> Reduced {
 
 // What each of a shape's coefficients is multiplied by at this index.
 pub fn Reduced.equation(self, shape: Shape, index: Int) -> List<Residue> {
+  claim @modulus.bounds(result)
+
   var factors = List<Residue>()
   for term in reverse @terms[index - shape.order..index + 1] {
     factors.push(term)

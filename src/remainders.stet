@@ -13,6 +13,7 @@ pub fn Remainders.new(count: Size) -> Remainders {
 // This is the Chinese remainder theorem. A prime that has been added before adds nothing.
 pub fn Remainders.add(edit self, residues: [Residue], modulus: Modulus) {
   require residues.size == @values.size
+  proved require modulus.bounds(residues)
 
   product = modulus.of_integer(@product)
   if product == 0 { return }

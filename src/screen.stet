@@ -57,7 +57,13 @@ fn place_of(shape: Shape) -> (Family, Size, Size) {
 // A generator of the solutions: the least growth that it fits in, and its error in each row.
 data Generator { growth: Int, errors: List<Residue> }
 
+spec fn are_bounded(basis: [Generator], modulus: Modulus) -> Bool {
+  every generator in basis { modulus.bounds(generator.errors) }
+}
+
 fn generators(reduced: Reduced, family: Family) -> List<Generator> {
+  claim are_bounded(result, reduced.modulus)
+
   residues = reduced.terms.reversed()
   count = residues.size
   match family {
@@ -89,6 +95,8 @@ fn sweep(reduced: Reduced, family: Family) -> List<Growths> {
   modulus = reduced.modulus
   var basis = generators(reduced, family), rows = List<Growths>()
   for row in 0..basis[0].errors.size {
+    invariant are_bounded(basis, modulus)
+
     low = basis.map(each => each.growth).min() else panic("a family has a generator")
     at = basis.find_min_by(each => (each.errors[row] == 0, each.growth))
       else panic("a family has a generator")
@@ -118,6 +126,9 @@ fn sweep(reduced: Reduced, family: Family) -> List<Growths> {
 // Clears a generator's error in this row, by reaching back one more term or by a factor that's zero
 // at the row's position.
 fn Generator.grow(edit self, family: Family, row: Size, modulus: Modulus) {
+  proved require modulus.bounds(@errors)
+  claim modulus.bounds(@errors)
+
   @growth += 1
   match family {
     :of_degree(_) => {

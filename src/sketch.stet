@@ -9,6 +9,8 @@ import ./reduced { Reduced }
 pub data Sketch { shape: Shape, coefficients: List<Residue>, start: Size }
 
 pub fn Sketch.of(rule: Recurrence, shape: Shape, modulus: Modulus) -> Sketch {
+  claim modulus.bounds(result.coefficients)
+
   right = rule.multipliers.flat_map(each => each.coefficients.map(value => value.neg()))
   coefficients = (rule.lead.coefficients + right).map(value => modulus.of_integer(value))
   Sketch { shape, coefficients, start: rule.start }
@@ -16,6 +18,8 @@ pub fn Sketch.of(rule: Recurrence, shape: Shape, modulus: Modulus) -> Sketch {
 
 // Returns the index of the first term from `from` on that the rule doesn't give.
 pub fn Sketch.first_miss(self, sequence: Reduced, from: Size) -> Size? {
+  proved require sequence.modulus.bounds(@coefficients)
+
   modulus = sequence.modulus
   for index in from..sequence.terms.size {
     lead = modulus.evaluate(@coefficients[..@shape.degree + 1], sequence.positions[index])
@@ -56,11 +60,15 @@ type Generator = List<Residue>
 // Takes the equations just as `fit` does, and finds the same rules, unless the prime happens to
 // divide one of its determinants.
 pub fn sketch(sequence: Reduced, shape: Shape) -> Sketches {
+  claim every rule in result.rules { sequence.modulus.bounds(rule.coefficients) }
+
   modulus = sequence.modulus
   var solutions = List.filled_by(shape.order + 1, lag => unit_vector(shape.order + 1, lag))
   var borne_out = List<Generator>(), borne_out_at = 0, is_adjusted = true
   var holds_from = sequence.terms.size
   for index in reverse shape.order..sequence.terms.size {
+    invariant modulus.bounds_each(solutions) and modulus.bounds_each(borne_out)
+
     factors = factors_by_power(sequence, shape, index)
     errors = solutions.map(solution => modulus.dot(solution, factors[..solution.size]))
     if errors.any(error => error != 0) {
@@ -94,6 +102,8 @@ pub fn sketch(sequence: Reduced, shape: Shape) -> Sketches {
 
 // What each of a generator's coefficients is multiplied by at this index.
 fn factors_by_power(sequence: Reduced, shape: Shape, index: Int) -> List<Residue> {
+  claim sequence.modulus.bounds(result)
+
   var factors = sequence.terms[index - shape.order..index + 1].reversed()
   for lower in 0..shape.size() - factors.size {
     factors.push(sequence.modulus.multiply(factors[lower], sequence.positions[index]))
@@ -112,6 +122,9 @@ fn narrow(
   shape: Shape,
   modulus: Modulus,
 ) {
+  proved require modulus.bounds_each(solutions), modulus.bounds(errors), position < modulus.prime
+  claim modulus.bounds_each(solutions)
+
   at = List
       .filled_by(errors.size, index => (errors[index] == 0, solutions[index].size))
       .find_min_by(rank => rank)
@@ -133,6 +146,10 @@ fn narrow(
 
 // The generator times each power of n that there's room for, laid out as in a `Sketch`.
 fn multiples(generator: Generator, shape: Shape) -> List<List<Residue>> {
+  claim every modulus: Modulus {
+    if modulus.bounds(generator) { modulus.bounds_each(result) }
+  }
+
   lags = shape.order + 1
   List.filled_by((shape.size() - generator.size) / lags + 1, power => {
     var vector = List.filled(shape.size(), Residue(0))
@@ -148,9 +165,14 @@ fn multiples(generator: Generator, shape: Shape) -> List<List<Residue>> {
 // are zero. Those that end soonest come first. Being unique, it stands for the same rules under
 // every prime.
 fn echelon_basis(solutions: [Generator], shape: Shape, modulus: Modulus) -> List<List<Residue>> {
+  proved require modulus.bounds_each(solutions)
+  claim modulus.bounds_each(result)
+
   var rest = solutions.flat_map(solution => multiples(solution, shape))
   var basis = List<List<Residue>>()
   for column in reverse 0..shape.size() {
+    invariant modulus.bounds_each(rest) and modulus.bounds_each(basis)
+
     at = rest.find_where(vector => vector[column] != 0) else continue
     scale = modulus.inverse(rest[at][column])
     pivot = rest.remove(at).map(value => modulus.multiply(value, scale))
