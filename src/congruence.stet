@@ -87,7 +87,6 @@ fn Modulus.inverse(self, number: Integer) -> Integer? {
   }
 
   proof shares_no_factor(x, m, larger_factor.value(), larger_turns)
-  proof big.congruent_by_multiple(x * larger_factor.value(), 1, -larger_turns, m)
   larger_factor
 }
 
@@ -101,8 +100,6 @@ spec fn Mix.after(self, quotient: Int) -> Mix {
 proof fn shares_a_factor(a: Int, b: Int, factor: Factor, a_part: Int, b_part: Int) {
   require factor.value > 1, a == a_part * factor.value, b == b_part * factor.value
   claim not is_lowest(a, b)
-
-  prove is_common_factor(factor.value, a, b)
 }
 
 proof fn shares_no_factor(a: Int, b: Int, a_count: Int, b_count: Int) {

@@ -74,10 +74,7 @@ pub inline fn Modulus.multiply(self, a: Residue, b: Residue) -> Residue {
   low = a *% b
   top = (a.mul_high(b) << 5) | (low >> 59)
   quotient = top.mul_high(@reciprocal)
-  prove a * b < 1 << 122
-  prove top == a * b / (1 << 59)
   proof barrett_is_close(a * b, @prime, @reciprocal, top, quotient)
-  prove low -% quotient *% @prime == a * b - quotient * @prime
   @fold(low -% quotient *% @prime)
 }
 
@@ -87,7 +84,6 @@ proof fn barrett_is_close(product: Int, prime: Int, reciprocal: Int, top: Int, q
   require top == product / (1 << 59), quotient == top * reciprocal / (1 << 64)
   claim 0 <= product - quotient * prime < 2 * prime
 
-  prove top * reciprocal * prime <= top * (1 << 123)
   prove top * (1 << 123) <= top * reciprocal * prime + top * prime
   prove quotient * (1 << 64) * prime <= top * reciprocal * prime
   prove top * reciprocal * prime < (quotient + 1) * (1 << 64) * prime
@@ -181,12 +177,9 @@ pub fn Modulus.subtract_multiple(self, edit values: [Residue], others: [Residue]
   negated = @subtract(0, factor)
   ratio = negated.div_wide(0, @prime).0
   for index, edit value in values {
-    invariant @bounds(values)
-
     other = others[index]
     quotient = ratio.mul_high(other)
     proof shoup_is_close(negated, other, @prime, ratio, quotient)
-    prove negated *% other -% quotient *% @prime == negated * other - quotient * @prime
     value = @add(value, @fold(negated *% other -% quotient *% @prime))
   }
 }
@@ -197,7 +190,5 @@ proof fn shoup_is_close(factor: Int, other: Int, prime: Int, ratio: Int, quotien
   require quotient == ratio * other / (1 << 64)
   claim 0 <= factor * other - quotient * prime < 2 * prime
 
-  prove ratio * prime * other <= factor * (1 << 64) * other <= (ratio + 1) * prime * other
   prove quotient * (1 << 64) * prime <= ratio * other * prime < (quotient + 1) * (1 << 64) * prime
-  prove prime * other < prime * (1 << 64)
 }

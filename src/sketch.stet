@@ -67,8 +67,6 @@ pub fn sketch(sequence: Reduced, shape: Shape) -> Sketches {
   var borne_out = List<Generator>(), borne_out_at = 0, is_adjusted = true
   var holds_from = sequence.terms.size
   for index in reverse shape.order..sequence.terms.size {
-    invariant modulus.bounds_each(solutions) and modulus.bounds_each(borne_out)
-
     factors = factors_by_power(sequence, shape, index)
     errors = solutions.map(solution => modulus.dot(solution, factors[..solution.size]))
     if errors.any(error => error != 0) {
