@@ -22,6 +22,12 @@ were held back. Build it with `stet build`, which writes tmp/main, and copy that
       Starting from a(2) = 1
       Confirmed by 1 spare term, a(10), held back from fitting
 
+    $ findrule 0 1 1 2 3 5 8 13 --mod 1000000007 --at 1000000000000000000
+    Rule: a(n) = a(n-1) + a(n-2) for n >= 2
+      Starting from a(0) = 0, a(1) = 1
+      Confirmed by 3 spare terms, a(5) to a(7), held back from fitting
+    a(1000000000000000000) = 209783453 (mod 1000000007)
+
     $ findrule 1 2 4 8 16 --next 1
     Too few terms to test a rule, so nothing is predicted.
     With 3 held back, it takes at least 6 terms, and you gave 5.
@@ -41,12 +47,14 @@ table of numbers with one odd line, such as a last row that has no term.
 |-|-|
 | `-f`, `--file FILE` | Reads the terms from a file. With no terms and no file, it reads standard input |
 | `-n`, `--next COUNT` | Prints this many terms after the given ones |
-| `--at POSITION` | Prints one later term, and can be repeated |
+| `--at POSITION` | Prints one later term, at a position below 2^63, and can be repeated |
+| `--mod M` | Prints later terms' remainders modulo M, which is any whole number of 2 or more |
 | `--first POSITION` | Numbers the first term, which is otherwise a(0) |
 | `--hold COUNT` | Holds back this many of the last terms, 2 or more. The default is a fifth, and at least 3 |
 
 It exits with 0 if it found a rule, 1 if it found none, 2 for bad input, 3 if there are too few
-terms to test any rule, and 4 if the rule would divide by zero on the way to a requested term.
+terms to test any rule, and 4 if a requested term or remainder isn't given. The rest are still
+printed.
 
 It looks for rules that add up multiples of earlier terms. The multipliers are constants, or failing
 that, polynomials in n. A confirmed rule is evidence, and not a proof that the pattern goes on.
@@ -57,7 +65,42 @@ coefficients, and a thousand take one to a few seconds. These are still slow:
   come in equal pairs before such a run take 10 seconds, and 850 take 5 minutes. Leave the run out.
   A thousand terms with zeros between and after them take 8 seconds.
 - Thousands of terms with no rule. Two thousand take about 7 seconds.
-- `--at` works out every term on the way, so the millionth Fibonacci number takes about 40 seconds.
+
+## Far terms and remainders
+`--mod` leaves the search and its report exact. The remainder of p/q, in lowest terms, is the R from
+0 to M - 1 for which q*R - p is a multiple of M, so -1/2 modulo 7 is 3. If q shares a factor with M,
+the line is `a(N) has no remainder modulo M`.
+
+M is *easy* if it shares no factor with a given term's denominator, or with anything that the rule
+divides by after the given terms, up to N. Then no exact term is needed. Otherwise you still get the
+true remainder, which is taken from the exact term. In a woven pair, all this goes by N's strand.
+
+A position from `--at` gets `a(N) isn't predicted: it's out of reach` in just two cases:
+- The multipliers depend on position, and N is over 100 million past the last given position.
+- `--mod` is absent or M isn't easy, and a term up to N has over a million digits in its numerator
+  or denominator. Near that size, you may get the answer instead.
+
+A term that `--next` covers is never out of reach. If the rule divides by zero on the way to N, the
+line says that instead, however far off it happens.
+
+For a rule of up to 20 coefficients, and M of up to 18 digits:
+
+| Multipliers | What's asked for | Time |
+|-|-|-|
+| Constant | A remainder at any position, with an easy M | An instant |
+| Constant | A whole term of 250,000 digits, or its remainder | Up to 2 seconds |
+| Constant | A term that's out of reach | Up to 5 seconds |
+| By position | A remainder at ten million, with an easy M | Up to 2 seconds |
+
+These are still slow:
+- Where the multipliers depend on position and M is absent or not easy, every exact term on the way
+  is worked out. Catalan's number at 300,000 takes 20 seconds, even modulo 1000. Finding that a term
+  is out of reach takes 15 seconds for factorials, some ten minutes for Catalan's numbers, and far
+  longer for fractions that grow both above and below the line. Short terms take half a minute or
+  more for 100 million positions.
+- With those multipliers, an easy M of 2^64 or more takes about ten times as long as a smaller one.
+- A fraction with a million digits both above and below the line takes up to 15 seconds to reduce.
+  `--next`, and `--at` within 1,000 positions, reduce every term on the way.
 
 ## What's proved, and what's tested
 The proofs are about runs that finish. None of them says that a rule will be found.
@@ -72,9 +115,18 @@ Proved:
   passes. The shortcuts that pass over hopeless rules do see the spare terms, and are only tested.
 - The search ends with "too few" exactly when fewer than three terms are left for fitting. A term is
   predicted only from the answer that the search found.
-- The line `a(N) = …` has the term that's reached at N by carrying the given terms on, by the rule
-  of N's strand. If the line says that a(N) isn't predicted, that rule does divide by zero at the
-  position that it names, which is in N's strand, after the given terms, and no later than N.
+- Without `--mod`, where terms are worked out one by one, the line `a(N) = …` has the term that's
+  reached at N by carrying the given terms on, by the rule of N's strand. That covers `--next`, all
+  multipliers that depend on position, and `--at` up to 1,000 positions past the given terms.
+  (Divide the 1,000 by the number of 64-bit words in the rule's longest coefficient.) With `--mod`,
+  such a term is found to have no remainder only if its denominator shares a factor with M.
+- If the rule is found to divide by zero, it does so at the position that's named, which is in N's
+  strand, after the given terms, and no later than N. A term that's asked for as one of `--next` is
+  never out of reach. With `--mod`, how these findings are printed is only tested.
+- The last step to each remainder, which divides one whole number by another modulo M, gives the
+  right R from 0 to M - 1. It gives none exactly when the second number shares a factor with M.
+  That those two numbers are the term's is only tested.
+- The search's own remainders stay below their prime. That their values are right is only tested.
 - The limits on reach and on powers of n, in the list of what couldn't be tested, follow from the
   formula that's printed below it. The wording and the rest of that list are only tested.
 - A term such as -12 or -3/4, with no plus sign or leading zeros, is read as just that number,
@@ -97,6 +149,14 @@ Only tested:
   test/long_waits.py plants slips in rules of many sizes.
 - How a rule, its opening and its spare terms are printed. test/planted.py plants rules, and works
   out the terms again in Python from the printed rule alone.
+- Farther terms of a rule with constant multipliers, which are reached by doubling, and remainders,
+  which are worked out modulo M itself. Neither uses a drawn prime or any other chance.
+  src/leaper.tests and src/forecast.tests compare them with terms that are worked out one by one.
+  test/far.py compares them with Python's fractions, and with closed forms at the sizes in the table
+  above, where it allows ten seconds.
+- That a position from `--at` is out of reach only in the two cases. test/far.py asks for terms at
+  each limit, and for some beyond.
+- That no far division by zero is missed. src/roots.tests plants them as far as positions go.
 - That a rule starts just after it last divides by zero, and that a later stop is the first one.
   test/poles.py plants such rules.
 - Splitting the input into terms, refusing what isn't one or is unclear, numbering their positions,
