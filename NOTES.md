@@ -1,7 +1,9 @@
 # Notes
 
 ## Open questions about the spec
-None.
+- What should `--back` give before an irregular opening? The ticket doesn't say. Solving from the
+  opening's terms would use an equation that they've just broken, and solving from the starting
+  point would contradict them. For now those terms aren't predicted, by rules 3 and 4 below.
 
 ## Rules that must always hold
 1. The rule that I'm shown gives every one of my terms exactly, from its stated starting point.
@@ -15,6 +17,8 @@ None.
 8. A remainder that I'm shown is always that of the exact term. It never rests on luck, or on which
    other terms I asked for.
 9. The search's own remainders stay below their prime.
+10. An earlier term is exact, and doesn't depend on which other terms I asked for.
+11. Asking for earlier terms changes no other line that's printed.
 
 ## Other rules
 - A rule has to give at least half of the terms, and a woven rule half of its strand's. With no bound
@@ -41,8 +45,17 @@ None.
 - Where a rule would divide by zero at a later position, that term and those after it in its strand
   are each reported as not predicted. That line comes before "out of reach" and "has no remainder",
   however far off the position is.
-- `--mod` changes only the lines for later terms. A term has no remainder just if its denominator, in
-  lowest terms, shares a factor with M, whatever the rule divides by on the way.
+- An earlier term comes from the rule's equation, as it's printed, at the n where that term is the
+  one furthest back. So the rule a(n) = 0 gives zeros, and a zero on the left side stops nothing.
+- If an irregular opening breaks the rule's equation, no earlier term of that strand is predicted.
+  An opening that's only there because the rule divides by zero, and that meets the equation, is no
+  obstacle.
+- An earlier term isn't predicted if solving for it divides by zero, or if its equation has another
+  term that isn't predicted, even one whose multiplier is zero at that n. The line names the highest
+  n at which that went wrong. A term that the printed equation skips isn't needed, so
+  a(n) = n*a(n-2) goes on giving the odd positions after it has stopped giving the even ones.
+- `--mod` changes only the lines for earlier and later terms. A term has no remainder just if its
+  denominator, in lowest terms, shares a factor with M, whatever the rule divides by on the way.
 - M is written in decimal digits, with or without a plus sign or leading zeros, and is printed
   without them. So 1e9, 7.0 and 14/2 are refused.
 - A position is out of reach only if `--next` doesn't cover it, and either its multipliers depend on
