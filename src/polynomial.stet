@@ -25,3 +25,5 @@ pub fn Polynomial.is_constant(self) -> Bool {
   highest = @coefficients.find_last_where(coefficient => not coefficient.is_zero())
   highest is none or highest == 0
 }
+
+pub fn Polynomial.is_zero(self) -> Bool { @coefficients.all(coefficient => coefficient.is_zero()) }
