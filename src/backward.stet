@@ -42,6 +42,13 @@ fn imbalance(rule: Recurrence, n: Int, terms: [Fraction]) -> Sum {
   sum
 }
 
+// True if the equation holds at n, even as 0 = 0. `terms` has all of its terms, and ends with a(n).
+pub fn is_met(rule: Recurrence, n: Int, terms: [Fraction]) -> Bool {
+  require terms.size == depth(rule) + 1
+
+  imbalance(rule, n, terms).numerator.is_zero()
+}
+
 // `later` has the equation's other terms, which end with a(n). Returns none where solving it would
 // divide by zero.
 pub fn term_before(rule: Recurrence, n: Int, later: [Fraction]) -> Fraction? {
