@@ -8,6 +8,7 @@ import ./forecast {
   Forecast, Undetermined, covers_every_position, is_blocked, is_stepped, reaches, rule_for,
 }
 import ./fraction { Fraction }
+import ./hindcast { Earlier, earlier_terms }
 import ./input
 import ./reach { OutOfReach, Request }
 import ./report
@@ -18,17 +19,20 @@ import ./sequence { Sequence }
 data Options {
   // integers or fractions. With none, they're read from --file or standard input
   terms: List<Text>,
-  file: cli.File?,    // read the terms from this file
-  next: u32 = 0,      // print this many terms after the given ones
-  at: List<Int>,      // print the later term at this position
-  modulus: Modulus?,  // print each later term's remainder modulo M, in place of the term
-  first: i32 = 0,     // the position of the first term
-  hold: SpareCount?,  // how many of the last terms to hold back (default: a fifth, and at least 3)
+  file: cli.File?,      // read the terms from this file
+  back: BackCount = 0,  // print this many terms before the given ones
+  next: u32 = 0,        // print this many terms after the given ones
+  at: List<Int>,        // print the later term at this position
+  modulus: Modulus?,    // print the remainders of earlier and later terms modulo M, in their place
+  first: i32 = 0,       // the position of the first term
+  // how many of the last terms to hold back (default: a fifth, and at least 3)
+  hold: SpareCount?,
 } where terms.is_empty() or file is none, "give the terms or --file, but not both"
 
 Options is cli.Cli {
   terms as "TERM",
   file as "-f --file FILE",
+  back as "--back COUNT",
   next as "-n --next COUNT",
   at as "--at POSITION",
   modulus as "--mod M",
@@ -36,6 +40,7 @@ Options is cli.Cli {
   hold as "--hold COUNT"
 }
 
+type BackCount = Int where 0 <= it <= 1000
 type SpareCount = u32 where it >= 2, "has to be at least 2"
 
 const no_rule: u8 = 1
@@ -55,8 +60,37 @@ fn complain(exit_code: u8, message: Str) -> u8 {
   io.report(exit_code, "findrule: {system.unquoted_line(message)}")
 }
 
-// Prints the requested terms in order of position, each just once.
-fn print_later_terms(answer: Answer, next_position: Int, options: Options) -> u8 {
+// Returns false if any line doesn't give what was asked for.
+fn print_earlier_terms(answer: Answer, options: Options) -> Bool {
+  var is_complete = true
+  for index, earlier in earlier_terms(answer, options.back) {
+    position = index + options.first - options.back
+    if not print_earlier_term(position, earlier, options.modulus) { is_complete = false }
+  }
+
+  is_complete
+}
+
+fn print_earlier_term(position: Int, earlier: Earlier, modulus: Modulus?) -> Bool {
+  match earlier {
+    :known(term) => {
+      if modulus is some(given) {
+        return print_remainder(position, given.divide(term.numerator, term.denominator), given)
+      }
+
+      Console.print("a({position}) = {term}")
+    }
+    :blocked(stop) => print_blocked(position, stop)
+    :behind_opening =>
+      Console.print("a({position}) isn't predicted: the irregular opening breaks the rule")
+  }
+
+  earlier is :known(_)
+}
+
+// Prints the requested terms in order of position, each just once. Returns false if any line
+// doesn't give what was asked for.
+fn print_later_terms(answer: Answer, next_position: Int, options: Options) -> Bool {
   proved require covers_every_position(answer)
 
   var forecast = Forecast(answer, options.modulus), is_complete = true
@@ -71,7 +105,7 @@ fn print_later_terms(answer: Answer, next_position: Int, options: Options) -> u8
     if not print_term(edit forecast, position, :at) { is_complete = false }
   }
 
-  if is_complete { 0 } else { term_undetermined }
+  is_complete
 }
 
 // Returns false if the line doesn't give what was asked for.
@@ -105,13 +139,16 @@ fn print_term(edit forecast: Forecast, position: Int, request: Request) -> Bool 
     true
   } catch e {
     match e {
-      Undetermined { position: stop } =>
-        Console.print("a({position}) isn't predicted: the rule divides by zero at n = {stop}")
+      Undetermined { position: stop } => print_blocked(position, stop)
       OutOfReach {} => Console.print("a({position}) isn't predicted: it's out of reach")
     }
 
     false
   }
+}
+
+fn print_blocked(position: Int, stop: Int) {
+  Console.print("a({position}) isn't predicted: the rule divides by zero at n = {stop}")
 }
 
 fn print_remainder(position: Int, remainder: Integer?, modulus: Modulus) -> Bool {
@@ -149,7 +186,9 @@ fn run(sequence: Sequence, options: Options) -> u8 {
   match search.search(sequence, spare_count) {
     :found(answer) => {
       Console.print(report.answer_found(answer))
-      print_later_terms(answer, next_position, options)
+      has_earlier = print_earlier_terms(answer, options)
+      has_later = print_later_terms(answer, next_position, options)
+      if has_earlier and has_later { 0 } else { term_undetermined }
     }
     :no_rule(first_failure) => {
       Console.print(report.no_rule(sequence, spare_count, first_failure))

@@ -370,3 +370,116 @@ test "multipliers that depend on position give far remainders, within their reac
       )
   })
 }
+
+test "earlier terms come in rising order, between the report and the later ones" with scenarios {
+  with_tool(() => {
+    expect run_command("--first 1 --back 4 --next 1", input: "1 1 2 3 5 8 13 21") == printed(0, """
+      Rule: a(n) = a(n-1) + a(n-2) for n >= 3
+        Starting from a(1) = 1, a(2) = 1
+        Confirmed by 3 spare terms, a(6) to a(8), held back from fitting
+      a(-3) = 2
+      a(-2) = -1
+      a(-1) = 1
+      a(0) = 0
+      a(9) = 34
+      """)
+    expect run_command("--first 2 --back 3", input: "2 5 14 42 132 429 1430 4862")
+      == printed(0, """
+        Rule: (n + 1)*a(n) = (4*n - 2)*a(n-1) for n >= 3
+          Starting from a(2) = 2
+          Confirmed by 3 spare terms, a(7) to a(9), held back from fitting
+        a(-1) = -1/2
+        a(0) = 1
+        a(1) = 1
+        """)
+  })
+}
+
+test "an earlier term of a woven pair goes by its own strand's rule" with scenarios {
+  with_tool(() => {
+    expect run_command("--back 3", input: "1 1 2 3 4 9 8 27 16 81 32 243") == printed(0, """
+      Two sequences are woven together.
+      Rule: a(n) = 2*a(n-2) for even n >= 2
+        Starting from a(0) = 1
+        Confirmed by 1 spare term, a(10), held back from fitting
+      Rule: a(n) = 3*a(n-2) for odd n >= 3
+        Starting from a(1) = 1
+        Confirmed by 2 spare terms, a(9) to a(11), held back from fitting
+      a(-3) = 1/9
+      a(-2) = 1/2
+      a(-1) = 1/3
+      """)
+  })
+}
+
+test "makes up no earlier term where solving for it divides by zero" with scenarios {
+  with_tool(() => {
+    expect run_command("--first 1 --back 3 --next 1", input: "1 2 6 24 120 720 5040 40320")
+      == printed(4, """
+        Rule: a(n) = n*a(n-1) for n >= 2
+          Starting from a(1) = 1
+          Confirmed by 3 spare terms, a(6) to a(8), held back from fitting
+        a(-2) isn't predicted: the rule divides by zero at n = 0
+        a(-1) isn't predicted: the rule divides by zero at n = 0
+        a(0) = 1
+        a(9) = 362880
+        """)
+  })
+}
+
+test "makes up no earlier term before an opening that breaks the rule" with scenarios {
+  with_tool(() => {
+    expect later_lines("7 1 2 1/3 4 1/9 8 1/27 16 1/81 32 --first 1 --back 2 --next 1")
+      == (
+        4,
+        """
+          a(-1) isn't predicted: the irregular opening breaks the rule
+          a(0) = 3
+          a(12) = 1/243
+          """,
+      )
+    expect later_lines("7 1 2 1/3 4 1/9 8 1/27 16 1/81 32 --first 1 --back 1") == (0, "a(0) = 3")
+  })
+}
+
+test "--mod gives the remainders of earlier terms too" with scenarios {
+  with_tool(() => {
+    expect run_command("--back 2 --mod 10 --at 100", input: "6 12 24 48 96 192") == printed(4, """
+      Rule: a(n) = 2*a(n-1) for n >= 1
+        Starting from a(0) = 6
+        Confirmed by 3 spare terms, a(3) to a(5), held back from fitting
+      a(-2) has no remainder modulo 10
+      a(-1) = 3 (mod 10)
+      a(100) = 6 (mod 10)
+      """)
+    expect later_lines("1 1 2 5 14 42 132 429 --back 2 --mod 2")
+      == (4, "a(-2) = 0 (mod 2)\na(-1) has no remainder modulo 2")
+    expect later_lines("1 1 2 5 14 42 132 429 --back 1 --mod 7") == (0, "a(-1) = 3 (mod 7)")
+  })
+}
+
+test "--back changes nothing without a rule, and doesn't widen --at" with scenarios {
+  with_tool(() => {
+    expect run_command("--back 1", input: "1 2 4 8 16") == printed(3, """
+      Too few terms to test a rule, so nothing is predicted.
+      With 3 held back, it takes at least 6 terms, and you gave 5.
+      """)
+    expect run_command("1 2 4 8 16 31 --back 1") == run_command("1 2 4 8 16 31")
+    expect run_command("--file terms --back 3 --at -1")
+      == refusal("--at has to be after the given terms, so 6 or more")
+  })
+}
+
+test "--back takes just a whole number from 0 to 1000" with scenarios {
+  with_tool(() => {
+    for bad in ["1001", "-1", "1.0", "4/2", "1e2", "1,000", "99999999999999999999", "two", ""] {
+      result = run_command("1 2 4 8 16 32 --back={bad}")
+      expect result.exit_code == 2 and result.stdout == "" and result.stderr.contains("--back")
+    }
+
+    expect run_command("--file terms --back 0") == run_command("--file terms")
+    expect later_lines("7 7 7 7 7 7 --first -2147483648 --back 1000")
+      == (0, List.filled_by(1000, index => "a({index - 2_147_484_648}) = 7").join("\n"))
+    expect run_command("--help").stdout.contains("--back COUNT")
+  })
+}
