@@ -1,12 +1,36 @@
 // Solves a rule's equation for the term that's furthest back in it.
 import big { Integer }
 import ./fraction { Fraction, divide_exactly, gcd }
-import ./recurrence { Recurrence }
+import ./polynomial { value_at }
+import ./recurrence { Recurrence, sum_denominator, sum_numerator }
 
 // How many terms back the printed equation goes. It leaves out a multiplier that's always zero.
 pub fn depth(rule: Recurrence) -> Size {
+  claim result <= rule.order()
+  claim result == 0 or not rule.multipliers[result - 1].is_zero()
+  claim every index in result..rule.order() { rule.multipliers[index].is_zero() }
+
   last = rule.multipliers.find_last_where(multiplier => not multiplier.is_zero()) else return 0
   last + 1
+}
+
+// The rule's equation holds at n for these terms, which end with a(n).
+pub spec fn balances(rule: Recurrence, n: Int, terms: [Fraction]) -> Bool {
+  terms.size == depth(rule) + 1 and gap(rule, n, terms, terms.size - 1) == 0
+}
+
+// The left side less the first `count` summands of the right, times their terms' denominators.
+pub spec fn gap(rule: Recurrence, n: Int, terms: [Fraction], count: Int) -> Int {
+  newest = terms.last() else return 0
+  earlier = terms[..terms.size - 1]
+  value_at(rule.lead.coefficients, n) * newest.numerator.value() * sum_denominator(earlier, count)
+    - sum_numerator(rule.multipliers, n, earlier, count) * newest.denominator.value()
+}
+
+// What the term that's furthest back is multiplied by, at n.
+pub spec fn oldest_multiplier(rule: Recurrence, n: Int) -> Int {
+  if depth(rule) == 0 { return value_at(rule.lead.coefficients, n) }
+  value_at(rule.multipliers[depth(rule) - 1].coefficients, n)
 }
 
 // A fraction that isn't reduced.
@@ -15,6 +39,13 @@ data Sum { numerator: Integer, denominator: Integer }
 // Keeps the least common denominator. Earlier terms are seldom whole, and the product of a long
 // rule's denominators would take minutes to reduce.
 fn Sum.minus(self, multiple: Integer, term: Fraction) -> Sum {
+  claim if @denominator.value() != 0 { result.denominator.value() != 0 }
+  claim result.numerator.value() * @denominator.value() * term.denominator.value()
+    == result.denominator.value() * (
+      @numerator.value() * term.denominator.value()
+        - multiple.value() * term.numerator.value() * @denominator.value()
+    )
+
   common = gcd(@denominator, term.denominator)
   own_scale = divide_exactly(term.denominator, common)
   term_scale = divide_exactly(@denominator, common)
@@ -27,6 +58,11 @@ fn Sum.minus(self, multiple: Integer, term: Fraction) -> Sum {
 // The equation's left side less its right side, as far back as `terms` go. They end with a(n).
 fn imbalance(rule: Recurrence, n: Int, terms: [Fraction]) -> Sum {
   require 1 <= terms.size <= rule.order() + 1
+  claim result.denominator.value() != 0
+  claim sum_denominator(terms[..terms.size - 1], terms.size - 1) > 0
+  claim result.numerator.value() * terms[terms.size - 1].denominator.value()
+      * sum_denominator(terms[..terms.size - 1], terms.size - 1)
+    == gap(rule, n, terms, terms.size - 1) * result.denominator.value()
 
   newest = terms[terms.size - 1]
   earlier = terms[..terms.size - 1]
@@ -36,6 +72,11 @@ fn imbalance(rule: Recurrence, n: Int, terms: [Fraction]) -> Sum {
   }
 
   for done in 0..earlier.size {
+    // The sum is the left side less the first `done` summands of the right.
+    invariant sum.denominator.value() != 0 and sum_denominator(earlier, done) > 0
+    invariant sum.numerator.value() * newest.denominator.value() * sum_denominator(earlier, done)
+      == gap(rule, n, terms, done) * sum.denominator.value()
+
     sum = sum.minus(rule.multipliers[done].at(n), earlier[earlier.size - 1 - done])
   }
 
@@ -45,6 +86,7 @@ fn imbalance(rule: Recurrence, n: Int, terms: [Fraction]) -> Sum {
 // True if the equation holds at n, even as 0 = 0. `terms` has all of its terms, and ends with a(n).
 pub fn is_met(rule: Recurrence, n: Int, terms: [Fraction]) -> Bool {
   require terms.size == depth(rule) + 1
+  claim result == balances(rule, n, terms)
 
   imbalance(rule, n, terms).numerator.is_zero()
 }
@@ -53,8 +95,64 @@ pub fn is_met(rule: Recurrence, n: Int, terms: [Fraction]) -> Bool {
 // divide by zero.
 pub fn term_before(rule: Recurrence, n: Int, later: [Fraction]) -> Fraction? {
   require later.size == depth(rule)
+  claim (result is none) == (oldest_multiplier(rule, n) == 0)
+  claim if result is some(term) { balances(rule, n, [term] + later) }
 
   if later.is_empty() { return Fraction.of(Integer.from_int(0), rule.lead.at(n)) }
   rest = imbalance(rule, n, later)
-  Fraction.of(rest.numerator, rest.denominator.mul(rule.multipliers[later.size - 1].at(n)))
+  multiplier = rule.multipliers[later.size - 1].at(n)
+  term = try Fraction.of(rest.numerator, rest.denominator.mul(multiplier))
+  proof older_term_widens_the_gap(rule, n, term, later)
+  proof quotient_closes_the_gap(
+    gap(rule, n, later, later.size - 1),
+    later[later.size - 1].denominator.value()
+      * sum_denominator(later[..later.size - 1], later.size - 1),
+    rest,
+    multiplier.value(),
+    term,
+  )
+  term
+}
+
+proof fn older_term_widens_the_gap(rule: Recurrence, n: Int, term: Fraction, later: [Fraction]) {
+  require 1 <= later.size <= rule.multipliers.size
+  claim gap(rule, n, [term] + later, later.size)
+    == gap(rule, n, later, later.size - 1) * term.denominator.value()
+      - value_at(rule.multipliers[later.size - 1].coefficients, n) * term.numerator.value()
+        * later[later.size - 1].denominator.value()
+        * sum_denominator(later[..later.size - 1], later.size - 1)
+
+  prove ([term] + later)[..later.size] == [term] + later[..later.size - 1]
+
+  older_term_is_not_summed(rule, n, term, later[..later.size - 1], later.size - 1)
+}
+
+proof fn older_term_is_not_summed(
+  rule: Recurrence,
+  n: Int,
+  term: Fraction,
+  terms: [Fraction],
+  count: Int,
+) {
+  require 0 <= count <= terms.size
+  claim sum_denominator([term] + terms, count) == sum_denominator(terms, count)
+  claim sum_numerator(rule.multipliers, n, [term] + terms, count)
+    == sum_numerator(rule.multipliers, n, terms, count)
+
+  if count > 0 { older_term_is_not_summed(rule, n, term, terms, count - 1) }
+}
+
+// `rest` is `top / bottom`, and `term` is that divided by the multiplier.
+proof fn quotient_closes_the_gap(
+  top: Int,
+  bottom: Int,
+  rest: Sum,
+  multiplier: Int,
+  term: Fraction,
+) {
+  require rest.denominator.value() != 0
+  require rest.numerator.value() * bottom == top * rest.denominator.value()
+  require term.numerator.value() * rest.denominator.value() * multiplier
+    == rest.numerator.value() * term.denominator.value()
+  claim top * term.denominator.value() == multiplier * term.numerator.value() * bottom
 }

@@ -26,4 +26,8 @@ pub fn Polynomial.is_constant(self) -> Bool {
   highest is none or highest == 0
 }
 
-pub fn Polynomial.is_zero(self) -> Bool { @coefficients.all(coefficient => coefficient.is_zero()) }
+pub fn Polynomial.is_zero(self) -> Bool {
+  claim result == every coefficient in @coefficients { coefficient.value() == 0 }
+
+  @coefficients.all(coefficient => coefficient.is_zero())
+}
