@@ -171,6 +171,12 @@ fn run(sequence: Sequence, options: Options) -> u8 {
     }
   }
 
+  claim before earlier_terms(used, _) {
+    any search.search(searched, _) returned :found(answer) {
+      searched == sequence and used == answer and report.answer_found(answer) called
+    }
+  }
+
   term_count = sequence.terms.size
   next_position = sequence.position(term_count)
   if options.at.any(position => position < next_position) {
