@@ -46,9 +46,10 @@ table of numbers with one odd line, such as a last row that has no term.
 | Option | What it does |
 |-|-|
 | `-f`, `--file FILE` | Reads the terms from a file. With no terms and no file, it reads standard input |
+| `--back COUNT` | Prints this many terms before the given ones, from 0 to 1000 |
 | `-n`, `--next COUNT` | Prints this many terms after the given ones |
 | `--at POSITION` | Prints one later term, at a position below 2^63, and can be repeated |
-| `--mod M` | Prints later terms' remainders modulo M, which is any whole number of 2 or more |
+| `--mod M` | Prints the remainders of earlier and later terms modulo M, which is any whole number of 2 or more |
 | `--first POSITION` | Numbers the first term, which is otherwise a(0) |
 | `--hold COUNT` | Holds back this many of the last terms, 2 or more. The default is a fifth, and at least 3 |
 
@@ -65,6 +66,28 @@ coefficients, and a thousand take one to a few seconds. These are still slow:
   come in equal pairs before such a run take 10 seconds, and 850 take 5 minutes. Leave the run out.
   A thousand terms with zeros between and after them take 8 seconds.
 - Thousands of terms with no rule. Two thousand take about 7 seconds.
+
+## Terms before the first
+    $ findrule 2 5 14 42 132 429 1430 4862 --first 2 --back 3
+    Rule: (n + 1)*a(n) = (4*n - 2)*a(n-1) for n >= 3
+      Starting from a(2) = 2
+      Confirmed by 3 spare terms, a(7) to a(9), held back from fitting
+    a(-1) = -1/2
+    a(0) = 1
+    a(1) = 1
+
+Each comes from the rule's equation, at the n where the wanted term is the one furthest back. In a
+woven pair, it goes by its own strand's rule. The lines come before any later terms, in rising order
+of position. A term that can't be given gets `a(N) isn't predicted: ` and one of two reasons:
+- `the rule divides by zero at n = 0`, or at another n. That happened in solving for this term, or
+  for one that it rests on. For factorials, it stops a(-1) and every term before it.
+- `the irregular opening breaks the rule`. The equation already fails on your first terms, so it
+  isn't carried past them. To see what it would give there, leave the opening out, and raise
+  `--first` to match.
+
+A thousand earlier terms usually take under a second, even for a rule of a hundred coefficients.
+Long coefficients are slow, with or without `--mod`, since each exact term is worked out and reduced.
+With two coefficients of 100 digits, a thousand terms take half a minute.
 
 ## Far terms and remainders
 `--mod` leaves the search and its report exact. The remainder of p/q, in lowest terms, is the R from
@@ -123,6 +146,10 @@ Proved:
 - If the rule is found to divide by zero, it does so at the position that's named, which is in N's
   strand, after the given terms, and no later than N. A term that's asked for as one of `--next` is
   never out of reach. With `--mod`, how these findings are printed is only tested.
+- In each strand, an earlier term that's worked out meets the rule's equation exactly, together with
+  the terms after it, and rests on no term that's missing. One is withheld only where the opening
+  breaks the equation, and then they all are, or where solving for it, or for a term that it rests
+  on, divides by zero at the n that's named.
 - The last step to each remainder, which divides one whole number by another modulo M, gives the
   right R from 0 to M - 1. It gives none exactly when the second number shares a factor with M.
   That those two numbers are the term's is only tested.
@@ -154,6 +181,10 @@ Only tested:
   src/leaper.tests and src/forecast.tests compare them with terms that are worked out one by one.
   test/far.py compares them with Python's fractions, and with closed forms at the sizes in the table
   above, where it allows ten seconds.
+- Weaving the strands' earlier terms together, numbering and printing them, and which n is named if
+  there are several. That they don't depend on COUNT, and that `--back` changes no other line.
+  test/back.py works them out again in Python from the printed equation, and compares the whole
+  output with that of a run without `--back`.
 - That a position from `--at` is out of reach only in the two cases. test/far.py asks for terms at
   each limit, and for some beyond.
 - That no far division by zero is missed. src/roots.tests plants them as far as positions go.
