@@ -126,40 +126,54 @@ These are still slow:
   `--next`, and `--at` within 1,000 positions, reduce every term on the way.
 
 ## What's proved, and what's tested
-The proofs are about runs that finish. None of them says that a rule will be found.
+The proofs are about runs that finish. None of them says that a rule will be found. They begin once
+your input has been split into terms and your options have been passed on. The only printed lines
+that they cover are those for later terms without `--mod`. The rest of the printing is only tested.
 
-Proved:
-- A rule that's found gives every term exactly from its starting point, and never divides by zero
-  among them. Each proposed rule is checked against the terms, and it's that check that's proved.
-- It gives at least half of its sequence's terms, and a fitted term for each of its coefficients.
-- The code that works out the rule that you're shown holds just the terms before the spare ones. The
-  rule gives every spare term, and their count is the one asked for. Woven strands cover all the
-  terms, and each has a spare one. Many rules may be tried on the same spare terms before one
-  passes. The shortcuts that pass over hopeless rules do see the spare terms, and are only tested.
-- The search ends with "too few" exactly when fewer than three terms are left for fitting. A term is
-  predicted only from the answer that the search found.
-- Without `--mod`, where terms are worked out one by one, the line `a(N) = …` has the term that's
-  reached at N by carrying the given terms on, by the rule of N's strand. That covers `--next`, all
-  multipliers that depend on position, and `--at` up to 1,000 positions past the given terms.
-  (Divide the 1,000 by the number of 64-bit words in the rule's longest coefficient.) With `--mod`,
-  such a term is found to have no remainder only if its denominator shares a factor with M.
-- If the rule is found to divide by zero, it does so at the position that's named, which is in N's
-  strand, after the given terms, and no later than N. A term that's asked for as one of `--next` is
-  never out of reach. With `--mod`, how these findings are printed is only tested.
-- In each strand, an earlier term that's worked out meets the rule's equation exactly, together with
-  the terms after it, and rests on no term that's missing. One is withheld only where the opening
-  breaks the equation, and then they all are, or where solving for it, or for a term that it rests
-  on, divides by zero at the n that's named.
-- The last step to each remainder, which divides one whole number by another modulo M, gives the
-  right R from 0 to M - 1. It gives none exactly when the second number shares a factor with M.
-  That those two numbers are the term's is only tested.
-- The search's own remainders stay below their prime. That their values are right is only tested.
-- The limits on reach and on powers of n, in the list of what couldn't be tested, follow from the
-  formula that's printed below it. The wording and the rest of that list are only tested.
+Proved about the rule:
+- It gives every term exactly from its starting point, and never divides by zero among them. That's
+  checked for each proposed rule, and it's the check that's proved.
+- It gives at least half of its sequence's terms. It gives every spare term, and at least as many
+  other terms as it has coefficients.
+- As many terms are spare as were asked for. Woven strands cover all the terms, and each strand has
+  a spare one.
+- Spare terms are never used in fitting. Only part of this is proved: the list of terms that the
+  fitting code keeps ends before the spare ones. It isn't proved that the rule you're shown comes
+  from that list alone. The spare terms do help to pass over hopeless rules, and many rules may be
+  tried on them before one passes.
+- The search ends with "too few" exactly when fewer than three terms are left for fitting.
+- A term is predicted only from the rule that the search found.
+- When no rule is found, the limits on reach and on powers of n follow from the formula that's
+  printed below them. The count of terms that's put into it, and the rest of that list, are only
+  tested.
+
+Proved about later and earlier terms. In a woven pair, each goes by its own strand's rule:
+- Without `--mod`, a later line `a(N) = …` has the term that carrying the rule on gives at N. That's
+  proved for terms that are worked out one by one: those of `--next`, those whose multipliers depend
+  on position, and those of `--at` near the given terms. Near means within 1,000 positions, or fewer
+  if a coefficient has over 19 digits. That distance isn't proved.
+- With `--mod`, such a term is found to have no remainder only if its denominator shares a factor
+  with M.
+- If a later term is withheld because the rule divides by zero, it does so at the n that's named.
+  That n is in the term's strand, after the given terms, and no later than the term.
+- A term of `--next` is never out of reach. That one of `--at` is given when it should be is only
+  tested.
+- An earlier term meets the rule's equation exactly, together with the terms after it, and rests on
+  no term that's missing. That it's printed at the right position is only tested.
+- An earlier term is withheld for just two reasons. Either the opening breaks the equation, which
+  stops that whole strand, or solving for the term, or for one that it rests on, divides by zero at
+  the n that's named.
+
+Proved about numbers:
 - A term such as -12 or -3/4, with no plus sign or leading zeros, is read as just that number,
-  however long it is. A number is printed in the same form.
+  however long it is. A term is written out in the same form.
 - Fractions are in lowest terms, provided that the library's greatest common divisor is right, which
   is only tested. That reducing a fraction keeps its value is checked on every call.
+- With `--mod`, only the last step to a remainder is proved. It divides one whole number by another
+  modulo M, and gives the right R from 0 to M - 1, or none exactly when the second number shares a
+  factor with M. That those two numbers are the term's is only tested.
+- The search takes shortcuts modulo a prime, and their numbers stay below that prime. That their
+  values are right is only tested.
 
 Only tested:
 - That a rule is found and is the simplest, and that none of its coefficients rests on a single
