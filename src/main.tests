@@ -483,3 +483,29 @@ test "--back takes just a whole number from 0 to 1000" with scenarios {
     expect run_command("--help").stdout.contains("--back COUNT")
   })
 }
+
+fn stray_term_refusal() -> CommandResult {
+  refusal(
+    "a term can't come straight after the position of --at: "
+      + "repeat --at for each position, or put the terms first (see --help)"
+  )
+}
+
+test "a second position isn't taken for a term" with scenarios {
+  with_tool(() => {
+    catalan = "1 1 2 5 14 42 132 429"
+    expect run_command("--at 100 101 102 103 104 105 106 107 108 109 110", input: catalan)
+      == stray_term_refusal()
+    expect run_command("{catalan} --at=100 200") == stray_term_refusal()
+    expect run_command("--file terms --at 100 101") == stray_term_refusal()
+    expect run_command("--at 30 --at 20 -- {catalan}") == printed(0, """
+      Rule: (n + 1)*a(n) = (4*n - 2)*a(n-1) for n >= 1
+        Starting from a(0) = 1
+        Confirmed by 3 spare terms, a(5) to a(7), held back from fitting
+      a(20) = 6564120420
+      a(30) = 3814986502092304
+      """)
+    expect run_command("--file terms --at 100 -- 101")
+      == refusal("give the terms or --file, but not both (see --help)")
+  })
+}
