@@ -1,5 +1,6 @@
 // These tests run the real main on a simulated machine.
 import big { Integer }
+import random
 import server/scenarios { CommandResult, run_command }
 
 fn with_tool(scene: fn()) {
@@ -507,5 +508,31 @@ test "a second position isn't taken for a term" with scenarios {
       """)
     expect run_command("--file terms --at 100 -- 101")
       == refusal("give the terms or --file, but not both (see --help)")
+  })
+}
+
+test "options may stand anywhere among the terms, unless a term follows a position" (seed: u64)
+    with scenarios {
+  with_tool(() => {
+    var rng = random.new(seed)
+    terms = ["-1", "+1/2", "-1/4", "1/8,", "-1/16", "1/32"]
+    options = ["--at -3", "--at=9", "--at 12", "--first -10", "-n1", "--mod=7", "--back 1"]
+    expected = run_command("{terms.join(" ")} {options.join(" ")}")
+    expect expected.exit_code == 0
+    for _ in 0..10 {
+      var pieces = terms.map(term => "{term}")
+      for option in options { pieces.insert(rng.below(pieces.size + 1), option) }
+      if rng.chance(0.5) {
+        last = pieces.find_last_where(piece => options.has(piece)) else panic("there are options")
+        pieces.insert(last + 1, "--")
+      }
+
+      is_stray = List
+        .filled_by(pieces.size - 1, i => pieces[i].starts_with("--at") and terms.has(pieces[i + 1]))
+        .has(true)
+      command = pieces.join(" ")
+      expect (command, run_command(command))
+        == (command, if is_stray { stray_term_refusal() } else { expected })
+    }
   })
 }
