@@ -64,6 +64,8 @@
 - If any requested term or remainder isn't given, the exit code is 4, and the rest are still printed.
 - Later terms are printed in order of position, once each. `--at` refuses a position that isn't
   after the given terms.
+- Any word that would be read as a term is refused straight after the position of an `--at`, even a
+  negative number or a fraction. That complaint comes before the one about terms beside `--file`.
 - A decimal such as 0.333 is refused, since it may have been rounded.
 - A table is refused as one before any other complaint about its entries or commas. A carriage return
   alone ends a line too.

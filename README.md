@@ -53,6 +53,9 @@ table of numbers with one odd line, such as a last row that has no term.
 | `--first POSITION` | Numbers the first term, which is otherwise a(0) |
 | `--hold COUNT` | Holds back this many of the last terms, 2 or more. The default is a fifth, and at least 3 |
 
+A term straight after the position of an `--at` is refused, since it may be meant as a second
+position. Repeat `--at` for each position, and put the terms first, or after `--`.
+
 It exits with 0 if it found a rule, 1 if it found none, 2 for bad input, 3 if there are too few
 terms to test any rule, and 4 if a requested term or remainder isn't given. The rest are still
 printed.

@@ -27,7 +27,7 @@ data Options {
   first: i32 = 0,       // the position of the first term
   // how many of the last terms to hold back (default: a fifth, and at least 3)
   hold: SpareCount?,
-} where terms.is_empty() or file is none, "give the terms or --file, but not both"
+}
 
 Options is cli.Cli {
   terms as "TERM",
@@ -47,6 +47,40 @@ const no_rule: u8 = 1
 const bad_input: u8 = 2
 const too_few_terms: u8 = 3
 const term_undetermined: u8 = 4
+
+fn read_options() -> Options {
+  options = cli.read<Options>("findrule")
+  if has_term_after_position(Env.args().map(word => "{word}")) {
+    fail cli.invalid(
+      "findrule",
+      "a term can't come straight after the position of --at: repeat --at for each position, or put the terms first",
+    )
+  }
+
+  // This comes second, since the term that's beside a file may have been meant as a position.
+  if not options.terms.is_empty() and options.file is not none {
+    fail cli.invalid("findrule", "give the terms or --file, but not both")
+  }
+
+  options
+}
+
+// `words` is a command line that `cli.read` has accepted, so each --at has its position, and no
+// option's value looks like an option.
+fn has_term_after_position(words: [Text]) -> Bool {
+  for at, word in words {
+    if word == "--" { break }
+    is_position = word.starts_with("--at=") or words.get(at - 1) == "--at"
+    if is_position and words.get(at + 1) is some(next) and is_operand(next) { return true }
+  }
+
+  false
+}
+
+// A negative number starts with a dash too, but not with two, or with a dash and a letter.
+fn is_operand(word: Str) -> Bool {
+  not (word.bytes is ['-', second, ..] and (second == '-' or second.is_letter()))
+}
 
 // Bytes that aren't UTF-8 become replacement characters, which no term can contain.
 fn read_text(options: Options) -> Text {
@@ -208,7 +242,7 @@ fn run(sequence: Sequence, options: Options) -> u8 {
 }
 
 fn main() -> u8 {
-  options = cli.read<Options>("findrule") catch e { return cli.report(e) }
+  options = read_options() catch e { return cli.report(e) }
   text = read_text(options) catch e { return complain(bad_input, "{e}") }
   terms = input.parse_terms(text) catch e { return complain(bad_input, e.message()) }
   run(Sequence { first: options.first, terms }, options)
