@@ -536,3 +536,63 @@ test "options may stand anywhere among the terms, unless a term follows a positi
     }
   })
 }
+
+test "spare zeros don't confirm a rule that they can't test" with scenarios {
+  with_tool(() => {
+    expect run_command("--next 1", input: "1 0 0 0 0 2 0 0 0 0 4 0 0 0 0") == printed(1, """
+      No rule found, so nothing is predicted.
+      A rule fitted the earlier terms, but the spare terms are zeros that can't test it.
+      Give more terms, or hold back more with --hold.
+      With 3 held back, 15 terms are too few to test:
+        constant multipliers that reach back more than 5 terms
+        position-dependent multipliers that reach back more than 3 terms
+        multipliers with a power of n above 4
+        any other rule that takes more than 12 terms to fit
+        a woven rule that takes more than 6 for even n, or 6 for odd n
+        a rule that gives fewer than half of its sequence's terms
+      A rule that reaches back r terms, with powers of n up to d, takes r + (r + 1)*(d + 1)
+      terms to fit, after any irregular opening. Zeros and repeats can make it take more.
+      """)
+  })
+}
+
+test "spare zeros don't confirm a strand's rule either, until more are held back" with scenarios {
+  with_tool(() => {
+    terms = "1 0 0 0 2 0 0 0 4 0 0 0 8 0 0 0"
+    expect run_command("--next 1", input: terms) == printed(1, """
+      No rule found, so nothing is predicted.
+      A rule fitted the earlier terms, but the spare terms are zeros that can't test it.
+      Give more terms, or hold back more with --hold.
+      With 3 held back, 16 terms are too few to test:
+        constant multipliers that reach back more than 6 terms
+        position-dependent multipliers that reach back more than 3 terms
+        multipliers with a power of n above 5
+        any other rule that takes more than 13 terms to fit
+        a woven rule that takes more than 7 for even n, or 6 for odd n
+        a rule that gives fewer than half of its sequence's terms
+      A rule that reaches back r terms, with powers of n up to d, takes r + (r + 1)*(d + 1)
+      terms to fit, after any irregular opening. Zeros and repeats can make it take more.
+      """)
+    expect run_command("--next 1 --hold 4", input: terms) == printed(0, """
+      Two sequences are woven together.
+      Rule: a(n) = 2*a(n-4) for even n >= 4
+        Starting from a(0) = 1, a(2) = 0
+        Confirmed by 2 spare terms, a(12) to a(14), held back from fitting
+      Rule: a(n) = 0 for odd n >= 1
+        Confirmed by 2 spare terms, a(13) to a(15), held back from fitting
+      a(16) = 16
+      """)
+  })
+}
+
+test "spare zeros confirm a rule by which only zeros follow" with scenarios {
+  with_tool(() => {
+    expect run_command("--next 1", input: "1 10 45 120 210 252 210 120 45 10 1 0 0 0 0")
+      == printed(0, """
+        Rule: n*a(n) = -(n - 11)*a(n-1) for n >= 1
+          Starting from a(0) = 1
+          Confirmed by 3 spare terms, a(12) to a(14), held back from fitting
+        a(15) = 0
+        """)
+  })
+}
