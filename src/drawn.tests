@@ -51,6 +51,30 @@ fn draw_terms(edit rng: Rng, first: Int, step: Int, count: Size) -> List<Fractio
   terms
 }
 
+// Draws terms that follow a rule, and are mostly zeros. They repeat every few terms, but for a
+// ratio or a factor of n, and may be woven with a constant.
+pub fn draw_sparse(edit rng: Rng, count: Size) -> Sequence {
+  order = rng.between(3, 6)
+  var multipliers = List.filled(order, polynomial_of([0]))
+  multipliers[order - 1] = polynomial_of([rng.between(1, 3), if rng.chance(0.3) { 1 } else { 0 }])
+  if rng.chance(0.2) { multipliers[order - 2] = polynomial_of([rng.between(-1, 1)]) }
+  rule = Recurrence { lead: polynomial_of([1]), multipliers, start: order + rng.below(2) }
+  var terms = List.filled_by(rule.start, _ => {
+    if rng.chance(0.4) { draw_term(edit rng) } else { Fraction.whole(Integer.from_int(0)) }
+  })
+
+  while terms.size < count {
+    terms.push(rule.term_after(terms.size, terms) else panic("the lead is 1"))
+  }
+
+  if rng.chance(0.7) { return Sequence { first: 0, terms } }
+  other = draw_term(edit rng)
+  Sequence {
+    first: 0,
+    terms: List.filled_by(count, n => if n % 2 == 0 { terms[n / 2] } else { other }),
+  }
+}
+
 fn draw_term(edit rng: Rng) -> Fraction { Fraction.whole(Integer.from_int(rng.between(-2, 3))) }
 
 // The rule of each strand of a drawn sequence, if it has them.

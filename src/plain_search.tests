@@ -12,13 +12,16 @@ data Candidate { order: Size, degree: Size, rule: Recurrence }
 
 fn Candidate.size(self) -> Int { (@order + 1) * (@degree + 1) }
 
+// Whether spare terms may confirm a rule, when they're zeros that can't test it.
+pub type IdleZeros = refused | allowed
+
 // Returns one rule, a rule for each of two strands, or none at all.
-pub fn plain_search(whole: Sequence, spare_count: Size) -> List<Recurrence> {
+pub fn plain_search(whole: Sequence, spare_count: Size, zeros: IdleZeros) -> List<Recurrence> {
   spare_from = whole.first + whole.terms.size - spare_count
   var answers = List<List<Candidate>>()
-  if simplest_rule(whole, spare_from) is some(rule) { answers.push([rule]) }
-  if simplest_rule(every_other(whole, 0), spare_from) is some(first)
-      and simplest_rule(every_other(whole, 1), spare_from) is some(second) {
+  if simplest_rule(whole, spare_from, zeros) is some(rule) { answers.push([rule]) }
+  if simplest_rule(every_other(whole, 0), spare_from, zeros) is some(first)
+      and simplest_rule(every_other(whole, 1), spare_from, zeros) is some(second) {
     answers.push([first, second])
   }
 
@@ -35,22 +38,52 @@ fn every_other(whole: Sequence, offset: Int) -> Sequence {
 }
 
 // `spare_from` is the position of the first spare term.
-fn simplest_rule(sequence: Sequence, spare_from: Int) -> Candidate? {
+fn simplest_rule(sequence: Sequence, spare_from: Int, zeros: IdleZeros) -> Candidate? {
   fitted = (spare_from - sequence.first).ceil_div(sequence.step)
   var candidates = List<Candidate>()
   for order in 0..fitted {
     for degree in 0..fitted {
-      if rule_of_shape(sequence, fitted, order, degree) is some(rule) {
+      for rule in rules_of_shape(sequence, fitted, order, degree) {
         candidates.push(Candidate { order, degree, rule })
       }
     }
   }
 
+  if zeros is :refused {
+    idle = candidates.filter(each => has_idle_zeros(each.rule, sequence, fitted))
+    candidates.retain(each => not idle.any(other => each == other or each.disguises(other)))
+  }
+
   candidates.min_by(each => (each.degree > 0, each.size(), each.order))
 }
 
-// The rule of this shape that starts earliest.
-fn rule_of_shape(sequence: Sequence, fitted: Size, order: Size, degree: Size) -> Recurrence? {
+// It's a longer form of the other rule, and explains no more of the terms.
+fn Candidate.disguises(self, other: Candidate) -> Bool {
+  @size() > other.size()
+    and @order >= other.order
+    and @degree >= other.degree
+    and @rule.start >= other.rule.start
+}
+
+// Each spare term is zero, and so is each that the printed equation takes it from, and the terms
+// end in fewer zeros than the rule reaches back.
+fn has_idle_zeros(rule: Recurrence, sequence: Sequence, fitted: Size) -> Bool {
+  var lags: List<Int> = [0]
+  for index, multiplier in rule.multipliers {
+    if multiplier.coefficients.any(value => not value.is_zero()) { lags.push(index + 1) }
+  }
+
+  are_zero = sequence.terms.map(term => "{term}" == "0")
+  for index in fitted..are_zero.size {
+    if not lags.all(lag => are_zero[index - lag]) { return false }
+  }
+
+  last_zeros = are_zero.reversed().find(false) else are_zero.size
+  lags.any(lag => lag > last_zeros)
+}
+
+// The rules of this shape that start earliest.
+fn rules_of_shape(sequence: Sequence, fitted: Size, order: Size, degree: Size) -> List<Recurrence> {
   count = sequence.terms.size
   size = (order + 1) * (degree + 1)
   for start in order..count {
@@ -60,18 +93,21 @@ fn rule_of_shape(sequence: Sequence, fitted: Size, order: Size, degree: Size) ->
     // The first term that a rule gives has to be one that it wasn't adjusted for.
     fits = solve(rows[1..fitted - start], size)
     if not fits.all(fit => meets(fit, rows[0])) { continue }
+    var rules = List<Recurrence>()
     for fit in fits {
       lead = fit[..degree + 1]
       divides_by_zero = List
         .filled_by(count - start, i => powers(position(sequence, start + i), degree))
         .any(row => meets(lead, row))
       if rows.all(row => meets(fit, row)) and not divides_by_zero and needs_no_one_row(fit, rows) {
-        return as_recurrence(fit, degree, start)
+        rules.push(as_recurrence(fit, degree, start))
       }
     }
+
+    if not rules.is_empty() { return rules }
   }
 
-  none
+  []
 }
 
 fn needs_no_one_row(fit: Row, rows: [Row]) -> Bool {

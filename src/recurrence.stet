@@ -13,6 +13,16 @@ pub data Recurrence { lead: Polynomial, multipliers: List<Polynomial>, start: Si
 // How many terms back it reaches.
 pub fn Recurrence.order(self) -> Size { @multipliers.size }
 
+// How far back each term of its printed equation is, beginning with 0 for a(n).
+pub fn Recurrence.lags(self) -> List<Size> {
+  var lags: List<Size> = [0]
+  for index, multiplier in @multipliers {
+    if not multiplier.is_zero() { lags.push(index + 1) }
+  }
+
+  lags
+}
+
 // True if no multiplier depends on position, including the one on the left side.
 pub fn Recurrence.is_constant(self) -> Bool {
   @lead.is_constant() and @multipliers.all(multiplier => multiplier.is_constant())

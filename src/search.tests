@@ -1,6 +1,6 @@
 import big { Integer }
 import random
-import ./drawn { draw_sequence }
+import ./drawn { carry_on, draw_sequence, draw_sparse }
 import ./plain_search { plain_search }
 import ./recurrence { Recurrence }
 import ./reduced { Reduced }
@@ -163,7 +163,7 @@ fn expect_same_as_plain(whole: Sequence, spare_count: Size) {
 
   // The terms are here so that a failure shows them.
   shown = "from a({whole.first}), holding {spare_count}: {whole.terms}"
-  expect (shown, rules) == (shown, plain_search(whole, spare_count))
+  expect (shown, rules) == (shown, plain_search(whole, spare_count, :refused))
 }
 
 test "agrees with a plain search on drawn sequences" (seed: u64) {
@@ -171,6 +171,44 @@ test "agrees with a plain search on drawn sequences" (seed: u64) {
   var rng = random.new(seed)
   for count in 7..=22 by 3 {
     expect_same_as_plain(draw_sequence(edit rng, count + rng.below(3)), rng.between(2, 4))
+  }
+}
+
+test "agrees with a plain search on lists that are mostly zeros" (seed: u64) {
+  set_time_limit(120s)
+  var rng = random.new(seed)
+  for count in 12..=24 by 4 {
+    expect_same_as_plain(draw_sparse(edit rng, count + rng.below(4)), rng.between(2, 3))
+  }
+}
+
+// True if the rule would miss a spare term, with one of its printed multipliers raised by 1.
+fn would_notice_a_slip(found: Confirmed) -> Bool {
+  rule = Recurrence { ..found.rule, start: found.sequence.terms.size - found.spare_count }
+  for index, multiplier in rule.multipliers {
+    if multiplier.is_zero() { continue }
+    var slipped = copy rule
+    slipped.multipliers[index].coefficients[0] = multiplier.coefficients[0].add_int(1)
+    if slipped.first_miss(found.sequence) is not none { return true }
+  }
+
+  false
+}
+
+test "the spare terms would notice a wrong multiplier, unless only zeros are predicted" (
+  seed: u64,
+) {
+  var rng = random.new(seed)
+  for count in 10..=30 by 2 {
+    :found(answer) = search(draw_sparse(edit rng, count), rng.between(2, 4)) else continue
+    strands: List<Confirmed> = match answer {
+      :single(found) => [found]
+      :woven(first, second) => [first, second]
+    }
+
+    for found in strands {
+      expect would_notice_a_slip(found) or carry_on(found, 30).all(term => term.numerator.is_zero())
+    }
   }
 }
 

@@ -7,6 +7,7 @@ import ./recurrence { Recurrence, reproduces }
 import ./screen { Screen }
 import ./sequence { Sequence }
 import ./sketch { Sketch, sketch }
+import ./spare_zeros { can_test }
 
 // A rule that has predicted the last `spare_count` terms of its sequence.
 pub type Confirmed {
@@ -23,6 +24,8 @@ pub type Confirmed {
   claim has_shape(@rule, @shape)
   claim @rule.start + (@shape.order + 1) * (@shape.degree + 1)
     <= @sequence.terms.size - @spare_count
+  // The spare terms aren't just zeros that any multipliers would give.
+  claim can_test(@sequence.terms, @spare_count, @rule.lags())
 
 // A shape that has been tried, the index from which its equation held, and whether a rule of that
 // shape could give the spare terms too.
