@@ -1,13 +1,15 @@
 # Notes
 
 ## Open questions about the spec
-- What should `--back` give before an irregular opening? The ticket doesn't say. Solving from the
-  opening's terms would use an equation that they've just broken, and solving from the starting
-  point would contradict them. For now those terms aren't predicted, by rules 3 and 4 below.
+- Should the spare terms have to test every multiplier, and not just one? As it is, a strand's rule
+  that its zeros can't test may come back inside a single rule, which the other strand's spare terms
+  confirm. `0 1 2 1 0 1 6 1 0 1 18 1 0 1 54 1 0 1 --hold 2` gets
+  a(n) = a(n-2) + 3*a(n-4) - 3*a(n-6), and any number in place of both 3s gives those spare terms.
 
 ## Rules that must always hold
 1. The rule that I'm shown gives every one of my terms exactly, from its stated starting point.
 2. The terms that are held back play no part in fitting, and the count of them that I'm told is true.
+   They really test the rule that I'm shown.
 3. If I gave too few terms to test a rule, I'm told so. Nothing is predicted without a tested rule.
 4. A later term, however far, is exactly what carrying the rule on, one term at a time, would give.
    Where the rule gives nothing, no term and no remainder is made up.
@@ -36,12 +38,17 @@
   others, spare ones included, still have to fix its nonzero coefficients. So zeros or repeats alone
   confirm no rule about the terms between them, and a true rule is refused too if its sequence dies
   out before any term has checked it.
+- Spare zeros go by the printed equation. A term that it skips tests nothing, and one that it has
+  counts even where its multiplier is zero at that n.
+- Once a rule is turned down for its spare zeros, so is any longer one that reaches at least as far
+  back, with powers at least as high, unless it starts sooner. It's taken for that rule in disguise.
 - A rule starts after the last given position at which it would divide by zero. The terms before its
   starting point are called the irregular opening.
 - When no rule is found, the command lists every kind of rule that there were too few terms to test,
   by reach, power of n, strand and opening, and says how many terms a rule takes. If a single rule
   fitted and then failed, it names the spare term, but not the rule, which may be of any size, and
-  may be a chance fit.
+  may be a chance fit. The lines about spare zeros take that line's place. A pair gets them only if
+  each strand has a rule that's confirmed, or was turned down just for its zeros.
 - Where a rule would divide by zero at a later position, that term and those after it in its strand
   are each reported as not predicted. That line comes before "out of reach" and "has no remainder",
   however far off the position is.

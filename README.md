@@ -63,6 +63,11 @@ printed.
 It looks for rules that add up multiples of earlier terms. The multipliers are constants, or failing
 that, polynomials in n. A confirmed rule is evidence, and not a proof that the pattern goes on.
 
+Spare zeros don't confirm a rule if every term that its equation takes them from is zero too, since
+any multipliers would give them. So `1 0 0 0 0 2 0 0 0 0 4 0 0 0 0` has no rule, and you're told to
+give more terms, or to hold back more. The exception is where the terms end in at least as many
+zeros as the rule reaches back, so that only zeros follow. In a woven pair, this goes by each strand.
+
 Thirty terms take an instant. Hundreds usually take under a second, even if their rule has a hundred
 coefficients, and a thousand take one to a few seconds. These are still slow:
 - A list with no rule, whose terms repeat and then end in a long run of one number. 400 terms that

@@ -230,8 +230,8 @@ fn run(sequence: Sequence, options: Options) -> u8 {
       has_later = print_later_terms(answer, next_position, options)
       if has_earlier and has_later { 0 } else { term_undetermined }
     }
-    :no_rule(first_failure) => {
-      Console.print(report.no_rule(sequence, spare_count, first_failure))
+    :no_rule(near_miss) => {
+      Console.print(report.no_rule(sequence, spare_count, near_miss))
       no_rule
     }
     :too_few(needed) => {

@@ -1,7 +1,7 @@
 // Words what the search found.
 import ./fitter { highest_degree, longest_order }
 import ./formula
-import ./search { Answer }
+import ./search { Answer, NearMiss }
 import ./sequence { Offset, Sequence, count_in_strand }
 import ./trial { Confirmed }
 
@@ -38,10 +38,18 @@ fn rule_found(found: Confirmed, positions: Str) -> Text {
   lines.join("\n")
 }
 
-pub fn no_rule(whole: Sequence, spare_count: Size, first_failure: Int?) -> Text {
+pub fn no_rule(whole: Sequence, spare_count: Size, near_miss: NearMiss?) -> Text {
   var lines: List<Text> = ["No rule found, so nothing is predicted."]
-  if first_failure is some(position) {
-    lines.push("A rule fitted the earlier terms, but didn't give the spare term a({position}).")
+  match near_miss {
+    some(:failed(position)) =>
+      lines.push("A rule fitted the earlier terms, but didn't give the spare term a({position}).")
+    some(:untestable) => {
+      lines.push(
+        "A rule fitted the earlier terms, but the spare terms are zeros that can't test it."
+      )
+      lines.push("Give more terms, or hold back more with --hold.")
+    }
+    none => {}
   }
 
   given = whole.terms.size.with_noun("term")

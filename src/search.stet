@@ -7,11 +7,14 @@ import ./trial { Confirmed, Trial }
 // One rule for all the terms, or one for each of two strands that take turns.
 pub type Answer = single(Confirmed) | woven(Confirmed, Confirmed)
 
-pub type Outcome =
-  | found(Answer)
-  // If a rule fitted but wasn't confirmed, this has the position at which the simplest one failed.
-  | no_rule(first_failure: Int?)
-  | too_few(needed: Int)
+pub type Outcome = found(Answer) | no_rule(NearMiss?) | too_few(needed: Int)
+
+// Why a rule that fitted wasn't confirmed.
+pub type NearMiss =
+  // The simplest one didn't give the spare term at this position.
+  | failed(position: Int)
+  // A rule or a pair was turned down only because the spare terms are zeros that can't test it.
+  | untestable
 
 // The kinds of multiplier, in the order that they're tried.
 type Kind = constant | by_position
@@ -61,7 +64,9 @@ pub fn search(whole: Sequence, spare_count: Size) -> Outcome {
     }
   }
 
-  :no_rule(single.first_failure)
+  // The strands don't both have a confirmed rule, or the pair would have been found.
+  if single.has_untestable or first.has_fit() and second.has_fit() { return :no_rule(:untestable) }
+  :no_rule(single.first_failure.map(position => NearMiss.failed(position)))
 }
 
 fn strand_trial(whole: Sequence, offset: Offset, fitting_count: Size) -> Trial {

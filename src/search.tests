@@ -12,10 +12,15 @@ fn summarize(found: Confirmed) -> Text {
 
 fn outcome(terms: Str) -> Text {
   sequence = sequence_of(terms)
-  match search(sequence, default_spare_count(sequence.terms.size)) {
+  describe(search(sequence, default_spare_count(sequence.terms.size)))
+}
+
+fn describe(searched: Outcome) -> Text {
+  match searched {
     :found(:single(found)) => summarize(found)
     :found(:woven(first, second)) => "{summarize(first)} with {summarize(second)}"
-    :no_rule(some(position)) => "failed at {position}"
+    :no_rule(some(:failed(position))) => "failed at {position}"
+    :no_rule(some(:untestable)) => "untestable"
     :no_rule(none) => "no rule"
     :too_few(needed) => "needs {needed}"
   }
@@ -135,6 +140,36 @@ test "drawn numbers have no rule, whatever pattern lies between and after them" 
   }
 }
 
+// The outcome with just the last two terms held back.
+fn outcome_holding_two(terms: Str) -> Text { describe(search(sequence_of(terms), 2)) }
+
+test "the search goes on past a rule that the spare zeros can't test" {
+  // The pair has a(n) = 3*a(n-4) for even n, and a single rule comes next.
+  expect outcome_holding_two("0 1 2 1 0 1 6 1 0 1 18 1 0 1 54 1 0 1") == "order 6 degree 0 from 6"
+
+  // a(n) = 2*a(n-5) - a(n-10) is the simplest. The rule that's found takes a(35) from a(33).
+  expect outcome_holding_two(generate(37, (n, _) => if n % 5 == 2 or n % 5 == 3 {
+    n / 5 + 1
+  } else {
+    0
+  })) == "order 5 degree 2 from 5"
+}
+
+test "a rule that the spare zeros can't test isn't confirmed in disguise" {
+  // a(n) = -2*a(n-5) - 2*a(n-6), less itself a step back, takes a(18) from a(17) = 4.
+  expect outcome_holding_two("-1 0 0 0 0 1 0 0 0 0 -2 -2 0 0 0 4 8 4 0 0") == "untestable"
+}
+
+test "spare zeros test a rule that takes them from other numbers" {
+  // a(n) = (n - 16)*a(n-4) takes the last one from -384.
+  expect outcome_holding_two("1 1 0 0 -12 -11 0 0 96 77 0 0 -384 -231 0 0 0")
+    == "order 4 degree 1 from 4"
+}
+
+test "one strand's spare zeros are blamed only if the other has a rule" {
+  expect outcome_holding_two("1 3 0 1 2 4 0 1 4 5 0 9 8 2 0 6") == "no rule"
+}
+
 test "two rules are woven together only if that's simpler than one" {
   expect outcome("1 2 1 2 1 2 1 2 1 2") == "order 2 degree 0 from 2"
   expect outcome("1 1 2 3 8 15 48 105 384 945 3840 10395 46080 135135") == "order 2 degree 1 from 2"
@@ -150,20 +185,25 @@ test "both strands need a rule" {
 }
 
 fn expect_same_as_plain(whole: Sequence, spare_count: Size) {
-  rules: List<Recurrence> = match search(whole, spare_count) {
+  searched = search(whole, spare_count)
+  rules: List<Recurrence> = match searched {
     :found(:single(found)) => [found.rule]
     :found(:woven(first, second)) => [first.rule, second.rule]
-    :no_rule(some(failed_at)) => {
+    :no_rule(some(:failed(failed_at))) => {
       // The report calls this a spare term.
       expect whole.terms.size - spare_count <= failed_at - whole.first < whole.terms.size
       []
     }
-    :no_rule(none) | :too_few(_) => []
+    :no_rule(none | some(:untestable)) | :too_few(_) => []
   }
 
   // The terms are here so that a failure shows them.
   shown = "from a({whole.first}), holding {spare_count}: {whole.terms}"
   expect (shown, rules) == (shown, plain_search(whole, spare_count, :refused))
+  if rules.is_empty() {
+    has_untestable = not plain_search(whole, spare_count, :allowed).is_empty()
+    expect (shown, searched is :no_rule(some(:untestable))) == (shown, has_untestable)
+  }
 }
 
 test "agrees with a plain search on drawn sequences" (seed: u64) {

@@ -47,6 +47,8 @@ pub type Trial {
   pub readonly confirmed: Confirmed? = none,
   // The position of the spare term that the first rejected proposal didn't give.
   pub readonly first_failure: Int? = none,
+  // True once a rule has been turned down only for spare zeros that can't test it.
+  pub readonly has_untestable: Bool = false,
 }
   claim 1 <= @spare_count <= @sequence.terms.size
   // The fitter has the terms before the spare ones, and no others.
@@ -65,6 +67,9 @@ pub fn Trial.new(take sequence: Sequence, spare_count: Size) -> Trial {
   screen = Screen(sequence)
   Trial { sequence, spare_count, fitter, screen }
 }
+
+// True if a rule is confirmed, or would be if the spare terms could test it.
+pub fn Trial.has_fit(self) -> Bool { @confirmed is not none or @has_untestable }
 
 // Tests the fitter's proposals of this shape on the spare terms, unless a rule is confirmed
 // already.
@@ -117,8 +122,12 @@ fn Trial.confirm(edit self, shape: Shape) {
   for rule in @fitter.propose(shape) {
     if rule.first_miss(@sequence) is none
         and is_cross_checked(Sketch.of(rule, shape, reduced.modulus), reduced) {
-      @confirmed = Confirmed { sequence: @sequence, rule, shape, spare_count: @spare_count }
-      return
+      if can_test(@sequence.terms, @spare_count, rule.lags()) {
+        @confirmed = Confirmed { sequence: @sequence, rule, shape, spare_count: @spare_count }
+        return
+      }
+
+      @has_untestable = true
     }
   }
 }
