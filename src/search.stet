@@ -50,9 +50,10 @@ pub fn search(whole: Sequence, spare_count: Size) -> Outcome {
   for kind in Kind.all {
     for size in 1..=fitting_count {
       for shape in shapes(kind, size) {
-        single.attempt(shape)
-        first.attempt(shape)
-        second.attempt(shape)
+        is_explained = has_untestable(single, first, second)
+        single.attempt(shape, is_explained)
+        first.attempt(shape, is_explained)
+        second.attempt(shape, is_explained)
       }
 
       if single.confirmed is some(found) { return :found(:single(found)) }
@@ -64,9 +65,15 @@ pub fn search(whole: Sequence, spare_count: Size) -> Outcome {
     }
   }
 
-  // The strands don't both have a confirmed rule, or the pair would have been found.
-  if single.has_untestable or first.has_fit() and second.has_fit() { return :no_rule(:untestable) }
+  if has_untestable(single, first, second) { return :no_rule(:untestable) }
   :no_rule(single.first_failure.map(position => NearMiss.failed(position)))
+}
+
+// True if a rule or a pair has been turned down only for spare zeros that can't test it.
+fn has_untestable(single: Trial, first: Trial, second: Trial) -> Bool {
+  single.has_untestable
+    or first.has_untestable and second.has_fit()
+    or second.has_untestable and first.has_fit()
 }
 
 fn strand_trial(whole: Sequence, offset: Offset, fitting_count: Size) -> Trial {

@@ -40,6 +40,13 @@ pub fn Sketch.columns_in_use(self) -> List<Size> {
   columns
 }
 
+// How far back each term of its equation is.
+pub fn Sketch.lags(self) -> List<Size> {
+  var lags = @columns_in_use().map(column => Size(column / (@shape.degree + 1)))
+  lags.dedup()
+  lags
+}
+
 // The rules of one shape that the terms bear out, whose equation holds from the index `holds_from`
 // to the last term. Up to scale there's seldom more than one. Each one's last coefficient that
 // isn't zero is 1.

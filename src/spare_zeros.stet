@@ -8,6 +8,26 @@ pub fn can_test(terms: [Fraction], spare_count: Size, lags: [Size]) -> Bool {
   only_zeros_follow or lags.any(lag => last_zeros(terms[..terms.size - lag]) < spare_count)
 }
 
+// How far a rule has to reach back, to give the terms from the index `from` on and be confirmed.
+pub fn least_order(terms: [Fraction], spare_count: Size, from: Size) -> Size {
+  var previous: Size? = none, spacing = 0, order: Size = 0
+  for index, term in terms {
+    if term.numerator.is_zero() { continue }
+    if previous is some(before) {
+      spacing = spacing.gcd(index - before)
+
+      // Zeros alone give only zeros.
+      if index >= from { order = max(order, index - before) }
+    }
+
+    previous = index
+  }
+
+  // If all but the zeros stand multiples of `spacing` apart, so do the terms in the equation of any
+  // rule that's cross-checked. Spare zeros that end before the next such place can't test it.
+  if order > 0 and spare_count <= last_zeros(terms) < spacing { terms.size } else { order }
+}
+
 // How many zeros the terms end in.
 fn last_zeros(terms: [Fraction]) -> Size {
   last = terms.find_last_where(term => not term.numerator.is_zero()) else return terms.size

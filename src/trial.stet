@@ -7,7 +7,7 @@ import ./recurrence { Recurrence, reproduces }
 import ./screen { Screen }
 import ./sequence { Sequence }
 import ./sketch { Sketch, sketch }
-import ./spare_zeros { can_test }
+import ./spare_zeros { can_test, least_order }
 
 // A rule that has predicted the last `spare_count` terms of its sequence.
 pub type Confirmed {
@@ -43,6 +43,8 @@ pub type Trial {
   fitter: Fitter,
   // This has the spare terms too. It only rejects whole shapes, and the fitter never sees it.
   screen: Screen,
+  // No rule that reaches back less could be confirmed.
+  least_order: Size,
   tried: List<Tried> = [],
   pub readonly confirmed: Confirmed? = none,
   // The position of the spare term that the first rejected proposal didn't give.
@@ -65,29 +67,39 @@ pub fn Trial.new(take sequence: Sequence, spare_count: Size) -> Trial {
   latest_start = sequence.terms.size / 2
   fitter = Fitter(sequence.prefix(sequence.terms.size - spare_count), latest_start)
   screen = Screen(sequence)
-  Trial { sequence, spare_count, fitter, screen }
+  least = least_order(sequence.terms, spare_count, latest_start)
+  Trial { sequence, spare_count, fitter, screen, least_order: least }
 }
 
 // True if a rule is confirmed, or would be if the spare terms could test it.
 pub fn Trial.has_fit(self) -> Bool { @confirmed is not none or @has_untestable }
 
 // Tests the fitter's proposals of this shape on the spare terms, unless a rule is confirmed
-// already.
-pub fn Trial.attempt(edit self, shape: Shape) {
+// already. `is_explained` says that the report has an untestable rule or pair to tell of, if it
+// comes to that.
+pub fn Trial.attempt(edit self, shape: Shape, is_explained: Bool) {
   claim @sequence == old @sequence and @spare_count == old @spare_count
 
   if @confirmed is not none { return }
+
+  // Among zeros, many long rules fit by chance. Once there's an untestable one, the others matter
+  // only if they could be confirmed.
+  needs_reason = not is_explained and not @has_untestable
+  if not needs_reason and shape.order < @least_order { return }
+
+  // No rule starts before it has terms to reach back to, so this needs no costly estimate.
+  if @tried.any(earlier => earlier.may_hold and earlier.covers(shape, shape.order)) { return }
   start = @fitter.likely_start(shape) else return
   covering = @tried.filter(earlier => earlier.covers(shape, start))
   if covering.any(earlier => earlier.may_hold) { return }
 
   // A shape that's sure to miss a spare term is worth trying only so that the report can name that
   // term. Trying it mustn't rule out a longer one that could be confirmed.
-  may_explain = @first_failure is none and covering.is_empty()
+  may_explain = needs_reason and @first_failure is none and covering.is_empty()
   may_hold = @screen.may_hold_after(shape, start)
   if not may_explain and not may_hold { return }
   @tried.push(Tried { shape, holds_from: start, may_hold })
-  match @preview(shape) {
+  match @preview(shape, needs_reason) {
     :promising => @confirm(shape)
     :hopeless(first_miss) => if may_explain {
       @first_failure = first_miss.map(index => @sequence.position(index))
@@ -100,11 +112,12 @@ type Prospect = promising | hopeless(first_miss: Size?)
 
 // Rehearses `confirm` modulo a prime. A rule that fits by chance has huge coefficients, which would
 // take minutes to work out exactly.
-fn Trial.preview(self, shape: Shape) -> Prospect {
+fn Trial.preview(self, shape: Shape, needs_reason: Bool) -> Prospect {
   whole = @screen.reduced
   var first_miss: Size? = none
   for rule in sketch(whole.prefix(@fitter.seen.terms.size), shape).rules {
     if rule.start > @fitter.latest_start_for(shape) { continue }
+    if not needs_reason and not can_test(@sequence.terms, @spare_count, rule.lags()) { continue }
     if rule.first_miss(whole, from: @fitter.seen.terms.size) is some(miss) {
       if first_miss is none { first_miss = miss }
     } else if is_cross_checked(rule, whole) {

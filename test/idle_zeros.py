@@ -1,0 +1,38 @@
+#!/usr/bin/env python3
+"""Runs long lists whose rule the spare zeros can't test. Each has ten seconds.
+
+The search goes on after such a rule, among terms where many long rules fit by chance.
+"""
+import math
+import os
+import subprocess
+
+IDLE = "A rule fitted the earlier terms, but the spare terms are zeros that can't test it."
+
+
+def check(terms):
+    given = " ".join(map(str, terms))
+    command = [os.environ["PROGRAM"], "--hold=3"]
+    done = subprocess.run(command, input=given, capture_output=True, text=True, timeout=10)
+    assert done.returncode == 1 and done.stdout.splitlines()[1] == IDLE, done.stdout[:999]
+
+
+def catalan(n):
+    return math.comb(2 * n, n) // (n + 1)
+
+
+def motzkin(n):
+    return sum(math.comb(n, 2 * k) * catalan(k) for k in range(n // 2 + 1))
+
+
+def spread(term, gap, count):
+    return [0 if n % gap else term(n // gap) for n in range(count)]
+
+
+for gap in [4, 5, 25]:
+    check(spread(motzkin, gap, 1800))
+    check(spread(lambda n: 1, gap, 10_000))
+
+check([1, 2, 0, 0, 0, 0, 0] * 300)
+check([3, 1, 4, *spread(lambda n: 2**n, 5, 2000)])
+check(term for pair in zip(spread(catalan, 5, 300), spread(motzkin, 10, 300)) for term in pair)
