@@ -51,6 +51,11 @@ test "a change to any spare term rejects the rule, and is never fitted" {
   expect outcome(terms) == "failed at {changed}"
 }
 
+test "a rule that it takes the spare terms to work out isn't found" {
+  // (7*n^2 - 126*n + 488)*a(n) = (5*n^2 - 90*n + 328)*a(n-2) gives these from a(3) on.
+  expect search(sequence_of("1 0 2 0 1 0 2 0 2 0 2 0 4 0 2 0"), 4) is :no_rule(_)
+}
+
 test "finds no rule for well-known sequences that have none" {
   terms = each(
     "2 3 5 7 11 13 17 19 23 29 31 37 41 43 47 53 59 61 67 71 73 79 83 89 97 101 103 107 109 113",
