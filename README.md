@@ -148,10 +148,12 @@ Proved about the rule:
   other terms as it has coefficients.
 - As many terms are spare as were asked for. Woven strands cover all the terms, and each strand has
   a spare one.
-- Spare terms are never used in fitting. Only part of this is proved: the list of terms that the
-  fitting code keeps ends before the spare ones. It isn't proved that the rule you're shown comes
-  from that list alone. The spare terms do help to pass over hopeless rules, and many rules may be
-  tried on them before one passes.
+- Spare terms are never used in fitting. The rule, with its starting point, is one of those that the
+  fitting code works out when it's given just the terms before the spare ones, their positions, a
+  reach and a power of n. The spare terms do help to choose among such rules: they pass over
+  hopeless ones, and many may be tried on them before one passes.
+- It has passed the check that its spare terms aren't just zeros that can't test it. That the check
+  itself is right is only tested.
 - The search ends with "too few" exactly when fewer than three terms are left for fitting.
 - A term is predicted only from the rule that the search found.
 - When no rule is found, the limits on reach and on powers of n follow from the formula that's
@@ -192,6 +194,10 @@ Only tested:
   has no shortcuts. The shortcuts work modulo primes of 61 bits, which are drawn by a hash of the
   terms, so no fixed number can hide a rule. A draw could still be unlucky, if that one of some
   10^16 primes divides a number that matters. That can't produce a rule that misses a term.
+- That just the right rules are turned down for their spare zeros, and that the report says so. On
+  drawn lists that are mostly zeros, the search is compared with the plain one, and a slip in some
+  multiplier has to make each confirmed rule miss a spare term, unless it predicts only zeros.
+  test/idle_zeros.py times long lists of that kind.
 - That the list of what couldn't be tested is true and whole. test/untested.py plants rules on both
   sides of each limit.
 - That long rules are found, and that most long lists with zeros or repeats take seconds.
@@ -216,4 +222,5 @@ Only tested:
 - That a rule starts just after it last divides by zero, and that a later stop is the first one.
   test/poles.py plants such rules.
 - Splitting the input into terms, refusing what isn't one or is unclear, numbering their positions,
-  passing on the options, which later terms are printed and in what order, and the exit codes.
+  passing on the options, refusing a term after a position, which later terms are printed and in
+  what order, and the exit codes.

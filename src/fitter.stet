@@ -68,14 +68,24 @@ pub fn Fitter.propose(self, shape: Shape) -> List<Recurrence> {
       and rule.start + (shape.order + 1) * (shape.degree + 1) <= @seen.terms.size
   }
 
-  found = if shape.size() <= max_size_to_eliminate {
-    fit.fit(@seen, shape)
-  } else {
-    long_fit(@seen, shape)
-  }
+  claim every rule in result { rules_from(@seen, shape).has(rule) }
 
   latest_start = @latest_start_for(shape)
-  found.rules.filter(rule => rule.start <= latest_start)
+  rules_from(@seen, shape).filter(rule => rule.start <= latest_start)
+}
+
+// The rules of this shape that these terms bear out. It sees nothing else, so no other term can
+// play a part in one.
+pub fn rules_from(seen: Sequence, shape: Shape) -> List<Recurrence> {
+  claim every rule in result { has_shape(rule, shape) }
+
+  found = if shape.size() <= max_size_to_eliminate {
+    fit.fit(seen, shape)
+  } else {
+    long_fit(seen, shape)
+  }
+
+  found.rules
 }
 
 pub fn Fitter.latest_start_for(self, shape: Shape) -> Int {

@@ -2,7 +2,7 @@
 // to predict only as a `Confirmed`, which no other module can make.
 import ./cross_check { is_cross_checked }
 import ./fit { Shape, has_shape }
-import ./fitter { Fitter }
+import ./fitter { Fitter, rules_from }
 import ./recurrence { Recurrence, reproduces }
 import ./screen { Screen }
 import ./sequence { Sequence }
@@ -24,6 +24,11 @@ pub type Confirmed {
   claim has_shape(@rule, @shape)
   claim @rule.start + (@shape.order + 1) * (@shape.degree + 1)
     <= @sequence.terms.size - @spare_count
+  // It was worked out from the terms before the spare ones, and from nothing else.
+  claim rules_from(
+    Sequence { ..@sequence, terms: @sequence.terms[..@sequence.terms.size - @spare_count] },
+    @shape,
+  ).has(@rule)
   // The spare terms aren't just zeros that any multipliers would give.
   claim can_test(@sequence.terms, @spare_count, @rule.lags())
 
@@ -55,6 +60,7 @@ pub type Trial {
   claim 1 <= @spare_count <= @sequence.terms.size
   // The fitter has the terms before the spare ones, and no others.
   claim @fitter.seen.terms == @sequence.terms[..@sequence.terms.size - @spare_count]
+  claim @fitter.seen.first == @sequence.first and @fitter.seen.step == @sequence.step
   claim @fitter.latest_start == @sequence.terms.size / 2
   claim if @confirmed is some(found) {
     found.sequence == @sequence and found.spare_count == @spare_count
