@@ -1,0 +1,58 @@
+#!/usr/bin/env python3
+"""Runs long rules whose terms are long fractions. Each run has ten seconds."""
+import math
+import os
+import subprocess
+import sys
+from fractions import Fraction
+
+if hasattr(sys, "set_int_max_str_digits"):
+    sys.set_int_max_str_digits(0)
+
+EASY = 1_000_000_007
+
+
+def line(n, term, modulus):
+    if modulus is None:
+        return f"a({n}) = {term}"
+    if math.gcd(term.denominator, modulus) > 1:
+        return f"a({n}) has no remainder modulo {modulus}"
+    return f"a({n}) = {term.numerator * pow(term.denominator, -1, modulus) % modulus} (mod {modulus})"
+
+
+def check(terms, count, order, options, positions, moduli=(None, EASY, 10)):
+    """Gives the first `count` terms, and expects their rule and those at the positions."""
+    given = " ".join(map(str, terms[:count]))
+    for modulus in moduli:
+        command = [os.environ["PROGRAM"], *options, *([f"--mod={modulus}"] if modulus else [])]
+        done = subprocess.run(command, input=given, capture_output=True, text=True, timeout=10)
+        lines = done.stdout.splitlines()
+        expected = [line(n, terms[n], modulus) for n in positions]
+        assert lines[0].endswith(f"a(n-{order}) for n >= {order}"), (options, lines[0][-99:])
+        assert lines[3:] == expected, (options, modulus)
+        assert done.returncode == (0 if all(") = " in each for each in expected) else 4)
+
+
+def die(sides, count):
+    """The chances of landing on each square."""
+    terms, total = [Fraction(1)], Fraction(1)
+    for n in range(1, count):
+        terms.append(total / sides)
+        total += terms[n] - (terms[n - sides] if n >= sides else 0)
+    return terms
+
+
+def powers(bases, count):
+    """The sums of 1/base^n."""
+    scale = math.lcm(*bases)
+    return [Fraction(sum((scale // base) ** n for base in bases), scale**n) for n in range(count)]
+
+
+terms = powers(range(1, 20), 1001)
+check(terms, 50, 19, ["--at=1000"], [1000])
+check(terms, 1000, 19, [], [], [None, 10])
+
+terms = die(100, 1260)
+check(terms, 260, 100, ["--at=1259"], [1259])
+check(terms, 260, 100, ["--next=1000"], range(260, 1260))
+check(terms, 1000, 100, [], [], [None, 10])
