@@ -2,6 +2,7 @@
 """Runs long rules whose terms are long fractions. Each run has ten seconds."""
 import math
 import os
+import random
 import subprocess
 import sys
 from fractions import Fraction
@@ -48,6 +49,21 @@ def powers(bases, count):
     return [Fraction(sum((scale // base) ** n for base in bases), scale**n) for n in range(count)]
 
 
+def plant(rng, order, degree, count):
+    """Terms of a drawn rule that divides at every step, and has no zero among its coefficients."""
+    draw = lambda: [rng.randint(1, 99) for _ in range(degree + 1)]
+    lead, multipliers = [101, 7][: degree + 1], [draw() for _ in range(order)]
+    terms = [Fraction(rng.randint(1, 99), rng.randint(1, 99)) for _ in range(order)]
+    scale = math.lcm(*(term.denominator for term in terms))
+    tops = [int(term * scale) for term in terms]
+    for n in range(order, count):
+        at = lambda polynomial: sum(c * n**power for power, c in enumerate(polynomial))
+        top = sum(at(m) * each for m, each in zip(multipliers, reversed(tops)))
+        tops, scale = [*(each * at(lead) for each in tops[1:]), top], scale * at(lead)
+        terms.append(Fraction(top, scale))
+    return terms
+
+
 terms = powers(range(1, 20), 1001)
 check(terms, 50, 19, ["--at=1000"], [1000])
 check(terms, 1000, 19, [], [], [None, 10])
@@ -56,3 +72,11 @@ terms = die(100, 1260)
 check(terms, 260, 100, ["--at=1259"], [1259])
 check(terms, 260, 100, ["--next=1000"], range(260, 1260))
 check(terms, 1000, 100, [], [], [None, 10])
+
+# Any long rule that divides is checked on a thousand terms, and carried on for a thousand, in seconds.
+rng = random.Random(1)
+for degree in [0, 1]:
+    order = rng.randint(60, 120) // (degree + 1)
+    terms = plant(rng, order, degree, 1320)
+    check(terms, 320, order, ["--next=1000"], range(320, 1320), [None, 101])
+    check(terms, 1000, order, ["--at=1319"], [1319], [None])
