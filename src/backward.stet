@@ -1,8 +1,9 @@
 // Solves a rule's equation for the term that's furthest back in it.
 import big { Integer }
-import ./fraction { Fraction, divide_exactly, gcd }
+import ./fraction { Fraction }
 import ./polynomial { value_at }
 import ./recurrence { Recurrence, sum_denominator, sum_numerator }
+import ./sum { Sum }
 
 // How many terms back the printed equation goes. It leaves out a multiplier that's always zero.
 pub fn depth(rule: Recurrence) -> Size {
@@ -33,28 +34,6 @@ pub spec fn oldest_multiplier(rule: Recurrence, n: Int) -> Int {
   value_at(rule.multipliers[depth(rule) - 1].coefficients, n)
 }
 
-// A fraction that isn't reduced.
-data Sum { numerator: Integer, denominator: Integer }
-
-// Keeps the least common denominator. Earlier terms are seldom whole, and the product of a long
-// rule's denominators would take minutes to reduce.
-fn Sum.minus(self, multiple: Integer, term: Fraction) -> Sum {
-  claim if @denominator.value() != 0 { result.denominator.value() != 0 }
-  claim result.numerator.value() * @denominator.value() * term.denominator.value()
-    == result.denominator.value() * (
-      @numerator.value() * term.denominator.value()
-        - multiple.value() * term.numerator.value() * @denominator.value()
-    )
-
-  common = gcd(@denominator, term.denominator)
-  own_scale = divide_exactly(term.denominator, common)
-  term_scale = divide_exactly(@denominator, common)
-  Sum {
-    numerator: @numerator.mul(own_scale).sub(multiple.mul(term_scale).mul(term.numerator)),
-    denominator: @denominator.mul(own_scale),
-  }
-}
-
 // The equation's left side less its right side, as far back as `terms` go. They end with a(n).
 fn imbalance(rule: Recurrence, n: Int, terms: [Fraction]) -> Sum {
   require 1 <= terms.size <= rule.order() + 1
@@ -77,7 +56,13 @@ fn imbalance(rule: Recurrence, n: Int, terms: [Fraction]) -> Sum {
     invariant sum.numerator.value() * newest.denominator.value() * sum_denominator(earlier, done)
       == gap(rule, n, terms, done) * sum.denominator.value()
 
-    sum = sum.minus(rule.multipliers[done].at(n), earlier[earlier.size - 1 - done])
+    term = earlier[earlier.size - 1 - done]
+    multiple = rule.multipliers[done].at(n).neg()
+    prove gap(rule, n, terms, done + 1)
+      == gap(rule, n, terms, done) * term.denominator.value()
+        + multiple.value() * term.numerator.value() * newest.denominator.value()
+          * sum_denominator(earlier, done)
+    sum.add(multiple, term)
   }
 
   sum

@@ -3,6 +3,7 @@ import big { Integer }
 import ./fraction { Fraction }
 import ./polynomial { Polynomial, value_at }
 import ./sequence { Sequence }
+import ./sum { Sum }
 
 // lead(n)*a(n) = multipliers[0](n)*a(n-1) + multipliers[1](n)*a(n-2) + ...
 //
@@ -114,24 +115,23 @@ data Quotient { dividend: Integer, divisor: Integer }
 
 fn Recurrence.solve(self, n: Int, earlier: [Fraction]) -> Quotient {
   require @order() <= earlier.size
-  claim result.dividend.value() == sum_numerator(@multipliers, n, earlier, @order())
-  claim result.divisor.value()
-    == value_at(@lead.coefficients, n) * sum_denominator(earlier, @order())
   claim sum_denominator(earlier, @order()) > 0
+  claim (result.divisor.value() == 0) == (value_at(@lead.coefficients, n) == 0)
+  claim result.dividend.value() * value_at(@lead.coefficients, n)
+      * sum_denominator(earlier, @order())
+    == sum_numerator(@multipliers, n, earlier, @order()) * result.divisor.value()
 
-  var numerator = Integer.from_int(0), denominator = Integer.from_int(1)
+  var sum = Sum { numerator: Integer.from_int(0), denominator: Integer.from_int(1) }
   for done, multiplier in @multipliers {
-    // The two are the sum of the first `done` summands.
-    invariant numerator.value() == sum_numerator(@multipliers, n, earlier, done)
-    invariant denominator.value() == sum_denominator(earlier, done) and denominator.value() > 0
+    // The sum is that of the first `done` summands.
+    invariant sum.denominator.value() != 0 and sum_denominator(earlier, done) > 0
+    invariant sum.numerator.value() * sum_denominator(earlier, done)
+      == sum_numerator(@multipliers, n, earlier, done) * sum.denominator.value()
 
-    term = earlier[earlier.size - 1 - done]
-    summand = multiplier.at(n).mul(term.numerator).mul(denominator)
-    numerator = numerator.mul(term.denominator).add(summand)
-    denominator = denominator.mul(term.denominator)
+    sum.add(multiplier.at(n), earlier[earlier.size - 1 - done])
   }
 
-  Quotient { dividend: numerator, divisor: @lead.at(n).mul(denominator) }
+  Quotient { dividend: sum.numerator, divisor: @lead.at(n).mul(sum.denominator) }
 }
 
 // Returns none where the rule would divide by zero.
@@ -149,8 +149,24 @@ fn Recurrence.gives(self, n: Int, earlier: [Fraction], term: Fraction) -> Bool {
   claim result == determines(self, n, earlier, term)
 
   quotient = @solve(n, earlier)
+  proof equal_quotients_agree(
+    quotient,
+    sum_numerator(@multipliers, n, earlier, @order()),
+    value_at(@lead.coefficients, n) * sum_denominator(earlier, @order()),
+    term,
+  )
   difference = term.numerator.mul(quotient.divisor).sub(quotient.dividend.mul(term.denominator))
   not quotient.divisor.is_zero() and difference.is_zero()
+}
+
+// `quotient` is `top / bottom`, so a term equals both or neither.
+proof fn equal_quotients_agree(quotient: Quotient, top: Int, bottom: Int, term: Fraction) {
+  require quotient.dividend.value() * bottom == top * quotient.divisor.value()
+  claim if quotient.divisor.value() != 0 and bottom != 0 {
+    (term.numerator.value() * quotient.divisor.value()
+        == quotient.dividend.value() * term.denominator.value())
+      == (term.numerator.value() * bottom == top * term.denominator.value())
+  }
 }
 
 // Returns the index of the first term from the start on that the rule doesn't give.
