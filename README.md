@@ -133,6 +133,7 @@ These are still slow:
   longer for fractions that grow both above and below the line. Short terms take half a minute or
   more for 100 million positions.
 - With those multipliers, an easy M of 2^64 or more takes about ten times as long as a smaller one.
+- A rule of a hundred constant coefficients can take minutes to say "out of reach".
 - A fraction with a million digits both above and below the line takes up to 15 seconds to reduce.
   `--next`, and `--at` within 1,000 positions, reduce every term on the way.
 
@@ -203,6 +204,8 @@ Only tested:
 - That long rules are found, and that most long lists with zeros or repeats take seconds.
   test/near_misses.py and test/long_waits.py draw some of each. A rule of over 12 coefficients is
   worked out by way of primes, which src/long_fit.tests compares with exact elimination.
+- That a long rule with fractions is checked on a thousand terms, or carried on for a thousand, in
+  seconds. test/long_fractions.py allows ten, and compares the terms with Python's.
 - Which spare term failed. That's worked out modulo a drawn prime, and isn't checked exactly.
   test/long_waits.py plants slips in rules of many sizes.
 - How a rule, its opening and its spare terms are printed. test/planted.py plants rules, and works
