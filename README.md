@@ -75,8 +75,9 @@ coefficients, and a thousand take one to a few seconds. These are still slow:
   A thousand terms with zeros between and after them take 8 seconds.
 - Thousands of terms with no rule. Two thousand take about 7 seconds.
 - Some long lists whose rule the spare zeros can't test, since the search goes on as if they had
-  none. A thousand terms that weave two sparse sequences can take 8 seconds with `--hold 3`, and
-  3,000 take far longer. Hold back enough to take in a term that isn't zero.
+  none. With `--hold 3`, a thousand terms seldom take over 2 seconds, but two sparse sequences that
+  are woven together can take 8. Three thousand can take half a minute, or far longer. Hold back
+  enough to take in a term that isn't zero.
 
 ## Terms before the first
     $ findrule 2 5 14 42 132 429 1430 4862 --first 2 --back 3

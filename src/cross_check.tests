@@ -1,3 +1,5 @@
+import random
+import ./drawn { draw_sparse }
 import ./fit { Shape }
 import ./polynomial { Polynomial }
 import ./recurrence { Recurrence }
@@ -23,4 +25,23 @@ test "a rule isn't refused because a prime hides its terms" {
   prime = Reduced(sequence_of("1 0 1 0 1")).modulus.prime
   terms = "{prime} 0 {prime} 0 {prime}"
   expect is_checked(1, 1, terms)
+}
+
+test "the sweep refuses only rules that elimination refuses" {
+  set_time_limit(120s)
+  var rng = random.new(1), refused_count = 0
+  for _ in 0..100 {
+    reduced = Reduced(draw_sparse(edit rng, rng.between(20, 50)))
+    for _ in 0..10 {
+      shape = Shape { order: rng.between(1, 7), degree: rng.below(6) }
+      for rule in sketch.sketch(reduced, shape).rules {
+        if not can_miss_just_one(reduced, rule.start, spans_in_use(rule)) { continue }
+        refused_count += 1
+        equations = equations_in_use(rule, reduced)
+        expect not can_spare_each(equations, rule.columns_in_use().size, reduced.modulus)
+      }
+    }
+  }
+
+  expect refused_count >= 20
 }

@@ -107,7 +107,7 @@ pub fn Modulus.inverse(self, value: Residue) -> Residue {
   if value == 1 { 1 } else { @power(value, @prime - 2) }
 }
 
-fn Modulus.power(self, base: Residue, exponent: u64) -> Residue {
+pub fn Modulus.power(self, base: Residue, exponent: u64) -> Residue {
   proved require base < @prime
   claim result < @prime
 

@@ -44,6 +44,32 @@ pub fn Screen.may_hold_after(edit self, shape: Shape, start: Int) -> Bool {
   rows[skipped + @reduced.terms.size - 1 - start].low <= growth
 }
 
+// The powers of n, from `lowest` to `highest`, in the multiplier of the term that's `lag` back.
+pub data Span { lag: Size, lowest: Size, highest: Size }
+
+// True only if some such multipliers meet every equation from the index `start` on, except for one.
+// It tries just the last equation that narrows them.
+pub fn can_miss_just_one(reduced: Reduced, start: Size, spans: [Span]) -> Bool {
+  require not spans.is_empty()
+
+  // Each generator begins below zero, so that it fits in its span up to a growth of 0.
+  modulus = reduced.modulus
+  var basis = spans.map(span => Generator {
+    growth: span.lowest - span.highest,
+    errors: List.filled_by(reduced.terms.size - start, row => {
+      factor = modulus.power(reduced.positions[start + row], u64(span.lowest))
+      modulus.multiply(factor, reduced.terms[start + row - span.lag])
+    }),
+  })
+
+  family = Family.of_order(spans.size - 1)
+  rows = sweep_from(basis, family, modulus)
+  last = rows.find_last_where(met => met.high <= 0) else return false
+  for edit generator in basis { generator.errors[last] = 0 }
+  others = sweep_from(basis, family, modulus)
+  others.count(met => met.high <= 0) < rows.count(met => met.high <= 0)
+}
+
 // A shape's family, its growth there, and how many of the sweep's rows come before its equations.
 // A sweep's cost grows with what's fixed, so the smaller half of the shape is fixed.
 fn place_of(shape: Shape) -> (Family, Size, Size) {
@@ -92,8 +118,13 @@ fn generators(reduced: Reduced, family: Family) -> List<Generator> {
 
 // Returns the growths that meet each row, from the last term backward.
 fn sweep(reduced: Reduced, family: Family) -> List<Growths> {
-  modulus = reduced.modulus
-  var basis = generators(reduced, family), rows = List<Growths>()
+  sweep_from(generators(reduced, family), family, reduced.modulus)
+}
+
+fn sweep_from(take basis: List<Generator>, family: Family, modulus: Modulus) -> List<Growths> {
+  proved require are_bounded(basis, modulus)
+
+  var rows = List<Growths>()
   for row in 0..basis[0].errors.size {
     invariant are_bounded(basis, modulus)
 

@@ -36,3 +36,7 @@ for gap in [4, 5, 25]:
 check([1, 2, 0, 0, 0, 0, 0] * 300)
 check([3, 1, 4, *spread(lambda n: 2**n, 5, 2000)])
 check(term for pair in zip(spread(catalan, 5, 300), spread(motzkin, 10, 300)) for term in pair)
+
+# Where two unrelated sequences stand among the zeros, chance rules take the spare terms from them.
+for one, other in [(lambda n: 2**n, lambda n: 3**n), (catalan, lambda n: n + 1)]:
+    check([one, other, lambda n: 0, lambda n: 0, lambda n: 0][n % 5](n // 5) for n in range(1000))
