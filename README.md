@@ -68,6 +68,10 @@ any multipliers would give them. So `1 0 0 0 0 2 0 0 0 0 4 0 0 0 0` has no rule,
 give more terms, or to hold back more. The exception is where the terms end in at least as many
 zeros as the rule reaches back, so that only zeros follow. In a woven pair, this goes by each strand.
 
+The spare terms have to test a rule, but not each of its multipliers. With `--hold 2`,
+`0 1 2 1 0 1 6 1 0 1 18 1 0 1 54 1 0 1` gets a(n) = a(n-2) + 3*a(n-4) - 3*a(n-6), though any number
+in place of both 3s would give its two spare terms.
+
 Thirty terms take an instant. Hundreds usually take under a second, even if their rule has a hundred
 coefficients, and a thousand take one to a few seconds. These are still slow:
 - A list with no rule, whose terms repeat and then end in a long run of one number. 400 terms that
