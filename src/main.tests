@@ -20,6 +20,45 @@ fn refusal(message: Str) -> CommandResult {
   CommandResult { exit_code: 2, stderr: "findrule: {message}\n" }
 }
 
+// The whole report, around the lines that depend on the terms.
+fn no_rule_report(details: Str) -> CommandResult {
+  printed(1, """
+    No rule found, so nothing is predicted.
+    {details}
+      a rule that gives fewer than half of its sequence's terms
+    A rule that reaches back r terms, with powers of n up to d, takes r + (r + 1)*(d + 1)
+    terms to fit, after any irregular opening. Zeros and repeats can make it take more.
+    """)
+}
+
+// The lines on what couldn't be tested. `reaches` are for constant and position-dependent
+// multipliers, and `strands` are for even and odd n.
+fn too_few_to_test(
+  held: Int,
+  given: Int,
+  reaches: (Int, Int),
+  power: Int,
+  fitted: Int,
+  strands: (Int, Int),
+) -> Text {
+  """
+    With {held} held back, {given} terms are too few to test:
+      constant multipliers that reach back more than {reaches.0} terms
+      position-dependent multipliers that reach back more than {reaches.1} terms
+      multipliers with a power of n above {power}
+      any other rule that takes more than {fitted} terms to fit
+      a woven rule that takes more than {strands.0} for even n, or {strands.1} for odd n
+    """
+}
+
+fn spare_zeros_report(limits: Str) -> CommandResult {
+  no_rule_report("""
+    A rule fitted the earlier terms, but the spare terms are zeros that can't test it.
+    Give more terms, or hold back more with --hold.
+    {limits}
+    """)
+}
+
 test "terms come from the command line, a file or standard input" with scenarios {
   with_tool(() => {
     expected = printed(0, """
@@ -150,17 +189,13 @@ test "says when there are too few terms" with scenarios {
 
 test "says where a rule failed, and what couldn't be tested" with scenarios {
   with_tool(() => {
-    expect run_command("1 2 4 8 16 31 --next 1 --at 9") == printed(1, """
-      No rule found, so nothing is predicted.
+    expect run_command("1 2 4 8 16 31 --next 1 --at 9") == no_rule_report("""
       A rule fitted the earlier terms, but didn't give the spare term a(5).
       With 3 held back, 6 terms are too few to test:
         constant multipliers that reach back more than 1 term
         position-dependent multipliers
         any other rule that takes more than 3 terms to fit
         a woven rule that takes more than 2 for even n, or 1 for odd n
-        a rule that gives fewer than half of its sequence's terms
-      A rule that reaches back r terms, with powers of n up to d, takes r + (r + 1)*(d + 1)
-      terms to fit, after any irregular opening. Zeros and repeats can make it take more.
       """)
   })
 }
@@ -178,18 +213,16 @@ fn factorial_powers(count: Size, power: Size) -> Text {
 
 test "says when a short rule's powers are too high to test" with scenarios {
   with_tool(() => {
-    expect run_command("", input: factorial_powers(30, 11)) == printed(1, """
-      No rule found, so nothing is predicted.
-      With 6 held back, 30 terms are too few to test:
-        constant multipliers that reach back more than 11 terms
-        position-dependent multipliers that reach back more than 7 terms
-        multipliers with a power of n above 10
-        any other rule that takes more than 24 terms to fit
-        a woven rule that takes more than 12 for even n, or 12 for odd n
-        a rule that gives fewer than half of its sequence's terms
-      A rule that reaches back r terms, with powers of n up to d, takes r + (r + 1)*(d + 1)
-      terms to fit, after any irregular opening. Zeros and repeats can make it take more.
-      """)
+    expect run_command("", input: factorial_powers(30, 11)) == no_rule_report(
+      too_few_to_test(
+        held: 6,
+        given: 30,
+        reaches: (11, 7),
+        power: 10,
+        fitted: 24,
+        strands: (12, 12),
+      )
+    )
     expect run_command("", input: factorial_powers(30, 10)).stdout
       .starts_with("Rule: a(n) = n^10*a(n-1) for n >= 1\n")
     expect run_command("", input: factorial_powers(31, 11)).stdout
@@ -539,40 +572,18 @@ test "options may stand anywhere among the terms, unless a term follows a positi
 
 test "spare zeros don't confirm a rule that they can't test" with scenarios {
   with_tool(() => {
-    expect run_command("--next 1", input: "1 0 0 0 0 2 0 0 0 0 4 0 0 0 0") == printed(1, """
-      No rule found, so nothing is predicted.
-      A rule fitted the earlier terms, but the spare terms are zeros that can't test it.
-      Give more terms, or hold back more with --hold.
-      With 3 held back, 15 terms are too few to test:
-        constant multipliers that reach back more than 5 terms
-        position-dependent multipliers that reach back more than 3 terms
-        multipliers with a power of n above 4
-        any other rule that takes more than 12 terms to fit
-        a woven rule that takes more than 6 for even n, or 6 for odd n
-        a rule that gives fewer than half of its sequence's terms
-      A rule that reaches back r terms, with powers of n up to d, takes r + (r + 1)*(d + 1)
-      terms to fit, after any irregular opening. Zeros and repeats can make it take more.
-      """)
+    expect run_command("--next 1", input: "1 0 0 0 0 2 0 0 0 0 4 0 0 0 0") == spare_zeros_report(
+      too_few_to_test(held: 3, given: 15, reaches: (5, 3), power: 4, fitted: 12, strands: (6, 6))
+    )
   })
 }
 
 test "spare zeros don't confirm a strand's rule either, until more are held back" with scenarios {
   with_tool(() => {
     terms = "1 0 0 0 2 0 0 0 4 0 0 0 8 0 0 0"
-    expect run_command("--next 1", input: terms) == printed(1, """
-      No rule found, so nothing is predicted.
-      A rule fitted the earlier terms, but the spare terms are zeros that can't test it.
-      Give more terms, or hold back more with --hold.
-      With 3 held back, 16 terms are too few to test:
-        constant multipliers that reach back more than 6 terms
-        position-dependent multipliers that reach back more than 3 terms
-        multipliers with a power of n above 5
-        any other rule that takes more than 13 terms to fit
-        a woven rule that takes more than 7 for even n, or 6 for odd n
-        a rule that gives fewer than half of its sequence's terms
-      A rule that reaches back r terms, with powers of n up to d, takes r + (r + 1)*(d + 1)
-      terms to fit, after any irregular opening. Zeros and repeats can make it take more.
-      """)
+    expect run_command("--next 1", input: terms) == spare_zeros_report(
+      too_few_to_test(held: 3, given: 16, reaches: (6, 3), power: 5, fitted: 13, strands: (7, 6))
+    )
     expect run_command("--next 1 --hold 4", input: terms) == printed(0, """
       Two sequences are woven together.
       Rule: a(n) = 2*a(n-4) for even n >= 4
