@@ -77,6 +77,10 @@ test "input that isn't a list of exact terms is refused" with scenarios {
     expect run_command("1 0.5")
       == refusal(`"0.5" isn't an exact term: write an integer, or a fraction such as -3/4`)
     expect run_command("1,2,,4") == refusal("term 3 is missing: there's nothing before its comma")
+    expect run_command("--next 1", input: "1, 2, , 8, 16, 32, 64\n")
+      == refusal("term 3 is missing: there's nothing before its comma")
+    expect run_command("--file terms 64")
+      == refusal("give the terms or --file, but not both (see --help)")
     expect run_command("--file x") == refusal(`"x": no such file or folder`)
     expect run_command("--file terms 1").exit_code == 2
     expect run_command("", input: ['1', 0xff]).exit_code == 2
@@ -604,6 +608,81 @@ test "spare zeros confirm a rule by which only zeros follow" with scenarios {
           Starting from a(0) = 1
           Confirmed by 3 spare terms, a(12) to a(14), held back from fitting
         a(15) = 0
+        """)
+  })
+}
+
+test "a high power of n is written out, for terms that a file has one to a line" with scenarios {
+  with_tool(() => {
+    apery = "1 5 73 1445 33001 819005 21460825 584307365 16367912425 468690849005 13657436403073"
+      + " 403676083788125 12073365010564729 364713572395983725 11111571997143198073"
+      + " 341034504521827105445 10534522198396293262825 "
+    scenarios.write_file("apery.txt", apery.replace(" ", "\n"))
+    expect run_command("-f apery.txt --next 1") == printed(0, """
+      Rule: n^3*a(n) = (34*n^3 - 51*n^2 + 27*n - 5)*a(n-1) - (n^3 - 3*n^2 + 3*n - 1)*a(n-2) for n >= 2
+        Starting from a(0) = 1, a(1) = 5
+        Confirmed by 3 spare terms, a(14) to a(16), held back from fitting
+      a(17) = 327259338516161442321485
+      """)
+  })
+}
+
+test "the spare terms have to test a rule, but not each of its multipliers" with scenarios {
+  with_tool(() => {
+    expect run_command("--hold 2 --next 1", input: "0 1 2 1 0 1 6 1 0 1 18 1 0 1 54 1 0 1\n")
+      == printed(0, """
+        Rule: a(n) = a(n-2) + 3*a(n-4) - 3*a(n-6) for n >= 6
+          Starting from a(0) = 0, a(1) = 1, a(2) = 2, a(3) = 1, a(4) = 0, a(5) = 1
+          Confirmed by 2 spare terms, a(16) to a(17), held back from fitting
+        a(18) = 162
+        """)
+  })
+}
+
+test "spare zeros don't confirm a longer form of a rule that they can't test" with scenarios {
+  with_tool(() => {
+    terms = "-1 0 0 0 0 1 0 0 0 0 -2 -2 0 0 0 4 8 4 0 0\n"
+    expect run_command("--hold 2 --next 1", input: terms) == spare_zeros_report(
+      too_few_to_test(held: 2, given: 20, reaches: (8, 5), power: 7, fitted: 18, strands: (9, 9))
+    )
+  })
+}
+
+test "an opening stops earlier terms only if it breaks the equation" with scenarios {
+  with_tool(() => {
+    expect run_command("--back 1 -n 1", input: "1 1 2 4 8 16 32 64 128\n") == printed(4, """
+      Rule: a(n) = 2*a(n-1) for n >= 2
+        Starting from a(1) = 1
+        After an irregular opening of 1 term, a(0)
+        Confirmed by 3 spare terms, a(6) to a(8), held back from fitting
+      a(-1) isn't predicted: the irregular opening breaks the rule
+      a(9) = 256
+      """)
+    expect run_command("--first -2 --back 2", input: "0 -1/2 1 1 2 5 14 42 132 429\n")
+      == printed(0, """
+        Rule: (n + 1)*a(n) = (4*n - 2)*a(n-1) for n >= 0
+          Starting from a(-1) = -1/2
+          After an irregular opening of 1 term, a(-2)
+          Confirmed by 3 spare terms, a(5) to a(7), held back from fitting
+        a(-4) = 0
+        a(-3) = 0
+        """)
+  })
+}
+
+test "earlier terms go on between those that divide by zero, if the equation skips them"
+    with scenarios {
+  with_tool(() => {
+    expect run_command("--back 5", input: "1 1 2 3 8 15 48 105 384 945 3840 10395\n")
+      == printed(4, """
+        Rule: a(n) = n*a(n-2) for n >= 2
+          Starting from a(0) = 1, a(1) = 1
+          Confirmed by 3 spare terms, a(9) to a(11), held back from fitting
+        a(-5) = 1/3
+        a(-4) isn't predicted: the rule divides by zero at n = 0
+        a(-3) = -1
+        a(-2) isn't predicted: the rule divides by zero at n = 0
+        a(-1) = 1
         """)
   })
 }
