@@ -48,8 +48,8 @@ pub type Trial {
   fitter: Fitter,
   // This has the spare terms too. It only rejects whole shapes, and the fitter never sees it.
   screen: Screen,
-  // No rule that reaches back less could be confirmed.
-  least_order: Size,
+  // No rule that reaches back less could be confirmed. It's none if no rule at all could.
+  least_order: Size?,
   tried: List<Tried> = [],
   pub readonly confirmed: Confirmed? = none,
   // The position of the spare term that the first rejected proposal didn't give.
@@ -91,7 +91,8 @@ pub fn Trial.attempt(edit self, shape: Shape, is_explained: Bool) {
   // Among zeros, many long rules fit by chance. Once there's an untestable one, the others matter
   // only if they could be confirmed.
   needs_reason = not is_explained and not @has_untestable
-  if not needs_reason and shape.order < @least_order { return }
+  is_long_enough = @least_order is some(least) and shape.order >= least
+  if not needs_reason and not is_long_enough { return }
 
   // No rule starts before it has terms to reach back to, so this needs no costly estimate.
   if @tried.any(earlier => earlier.may_hold and earlier.covers(shape, shape.order)) { return }
