@@ -203,7 +203,7 @@ Only tested:
 - That just the right rules are turned down for their spare zeros, and that the report says so. On
   drawn lists that are mostly zeros, the search is compared with the plain one, and a slip in some
   multiplier has to make each confirmed rule miss a spare term, unless it predicts only zeros.
-  test/idle_zeros.py times long lists of that kind.
+  test/spare_zeros.py times long lists of that kind.
 - That the list of what couldn't be tested is true and whole. test/untested.py plants rules on both
   sides of each limit.
 - That long rules are found, and that most long lists with zeros or repeats take seconds.

@@ -13,10 +13,10 @@ data Candidate { order: Size, degree: Size, rule: Recurrence }
 fn Candidate.size(self) -> Int { (@order + 1) * (@degree + 1) }
 
 // Whether spare terms may confirm a rule, when they're zeros that can't test it.
-pub type IdleZeros = refused | allowed
+pub type SpareZeros = refused | allowed
 
 // Returns one rule, a rule for each of two strands, or none at all.
-pub fn plain_search(whole: Sequence, spare_count: Size, zeros: IdleZeros) -> List<Recurrence> {
+pub fn plain_search(whole: Sequence, spare_count: Size, zeros: SpareZeros) -> List<Recurrence> {
   spare_from = whole.first + whole.terms.size - spare_count
   var answers = List<List<Candidate>>()
   if simplest_rule(whole, spare_from, zeros) is some(rule) { answers.push([rule]) }
@@ -38,7 +38,7 @@ fn every_other(whole: Sequence, offset: Int) -> Sequence {
 }
 
 // `spare_from` is the position of the first spare term.
-fn simplest_rule(sequence: Sequence, spare_from: Int, zeros: IdleZeros) -> Candidate? {
+fn simplest_rule(sequence: Sequence, spare_from: Int, zeros: SpareZeros) -> Candidate? {
   fitted = (spare_from - sequence.first).ceil_div(sequence.step)
   var candidates = List<Candidate>()
   for order in 0..fitted {
@@ -50,8 +50,8 @@ fn simplest_rule(sequence: Sequence, spare_from: Int, zeros: IdleZeros) -> Candi
   }
 
   if zeros is :refused {
-    idle = candidates.filter(each => has_idle_zeros(each.rule, sequence, fitted))
-    candidates.retain(each => not idle.any(other => each == other or each.disguises(other)))
+    turned_down = candidates.filter(each => has_spare_zeros(each.rule, sequence, fitted))
+    candidates.retain(each => not turned_down.any(other => each == other or each.disguises(other)))
   }
 
   candidates.min_by(each => (each.degree > 0, each.size(), each.order))
@@ -67,7 +67,7 @@ fn Candidate.disguises(self, other: Candidate) -> Bool {
 
 // Each spare term is zero, and so is each that the printed equation takes it from, and the terms
 // end in fewer zeros than the rule reaches back.
-fn has_idle_zeros(rule: Recurrence, sequence: Sequence, fitted: Size) -> Bool {
+fn has_spare_zeros(rule: Recurrence, sequence: Sequence, fitted: Size) -> Bool {
   var lags: List<Int> = [0]
   for index, multiplier in rule.multipliers {
     if multiplier.coefficients.any(value => not value.is_zero()) { lags.push(index + 1) }

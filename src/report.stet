@@ -1,9 +1,9 @@
 // Words what the search found.
 import ./fitter { highest_degree, longest_order }
 import ./formula
-import ./search { Answer, NearMiss }
+import ./search { Answer }
 import ./sequence { Offset, Sequence, count_in_strand }
-import ./trial { Confirmed }
+import ./trial { Confirmed, NearMiss }
 
 pub fn answer_found(answer: Answer) -> Text {
   match answer {
@@ -43,7 +43,7 @@ pub fn no_rule(whole: Sequence, spare_count: Size, near_miss: NearMiss?) -> Text
   match near_miss {
     some(:failed(position)) =>
       lines.push("A rule fitted the earlier terms, but didn't give the spare term a({position}).")
-    some(:untestable) => {
+    some(:spare_zeros) => {
       lines.push(
         "A rule fitted the earlier terms, but the spare terms are zeros that can't test it."
       )

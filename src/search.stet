@@ -2,19 +2,12 @@
 import ./fit { Shape }
 import ./fitter { terms_to_fit }
 import ./sequence { Offset, Sequence, count_in_strand, is_strand }
-import ./trial { Confirmed, Trial }
+import ./trial { Confirmed, NearMiss, Trial }
 
 // One rule for all the terms, or one for each of two strands that take turns.
 pub type Answer = single(Confirmed) | woven(Confirmed, Confirmed)
 
 pub type Outcome = found(Answer) | no_rule(NearMiss?) | too_few(needed: Int)
-
-// Why a rule that fitted wasn't confirmed.
-pub type NearMiss =
-  // The simplest one didn't give the spare term at this position.
-  | failed(position: Int)
-  // A rule or a pair was turned down only because the spare terms are zeros that can't test it.
-  | untestable
 
 // The kinds of multiplier, in the order that they're tried.
 type Kind = constant | by_position
@@ -50,10 +43,10 @@ pub fn search(whole: Sequence, spare_count: Size) -> Outcome {
   for kind in Kind.all {
     for size in 1..=fitting_count {
       for shape in shapes(kind, size) {
-        is_explained = has_untestable(single, first, second)
-        single.attempt(shape, is_explained)
-        first.attempt(shape, is_explained)
-        second.attempt(shape, is_explained)
+        known = near_miss_of(single, first, second)
+        single.attempt(shape, known)
+        first.attempt(shape, known)
+        second.attempt(shape, known)
       }
 
       if single.confirmed is some(found) { return :found(:single(found)) }
@@ -65,15 +58,15 @@ pub fn search(whole: Sequence, spare_count: Size) -> Outcome {
     }
   }
 
-  if has_untestable(single, first, second) { return :no_rule(:untestable) }
-  :no_rule(single.first_failure.map(position => NearMiss.failed(position)))
+  :no_rule(near_miss_of(single, first, second))
 }
 
-// True if a rule or a pair has been turned down only for spare zeros that can't test it.
-fn has_untestable(single: Trial, first: Trial, second: Trial) -> Bool {
-  single.has_untestable
-    or first.has_untestable and second.has_fit()
-    or second.has_untestable and first.has_fit()
+// What the report tells of if no rule is found. A pair counts only if both strands have a fit, and
+// spare zeros have turned one of them down.
+fn near_miss_of(single: Trial, first: Trial, second: Trial) -> NearMiss? {
+  has_spare_zeros = first.near_miss is some(:spare_zeros) or second.near_miss is some(:spare_zeros)
+  if has_spare_zeros and first.has_fit() and second.has_fit() { return :spare_zeros }
+  single.near_miss
 }
 
 fn strand_trial(whole: Sequence, offset: Offset, fitting_count: Size) -> Trial {

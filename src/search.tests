@@ -20,7 +20,7 @@ fn describe(searched: Outcome) -> Text {
     :found(:single(found)) => summarize(found)
     :found(:woven(first, second)) => "{summarize(first)} with {summarize(second)}"
     :no_rule(some(:failed(position))) => "failed at {position}"
-    :no_rule(some(:untestable)) => "untestable"
+    :no_rule(some(:spare_zeros)) => "spare zeros"
     :no_rule(none) => "no rule"
     :too_few(needed) => "needs {needed}"
   }
@@ -162,7 +162,7 @@ test "the search goes on past a rule that the spare zeros can't test" {
 
 test "a rule that the spare zeros can't test isn't confirmed in disguise" {
   // a(n) = -2*a(n-5) - 2*a(n-6), less itself a step back, takes a(18) from a(17) = 4.
-  expect outcome_holding_two("-1 0 0 0 0 1 0 0 0 0 -2 -2 0 0 0 4 8 4 0 0") == "untestable"
+  expect outcome_holding_two("-1 0 0 0 0 1 0 0 0 0 -2 -2 0 0 0 4 8 4 0 0") == "spare zeros"
 }
 
 test "spare zeros test a rule that takes them from other numbers" {
@@ -199,15 +199,15 @@ fn expect_same_as_plain(whole: Sequence, spare_count: Size) {
       expect whole.terms.size - spare_count <= failed_at - whole.first < whole.terms.size
       []
     }
-    :no_rule(none | some(:untestable)) | :too_few(_) => []
+    :no_rule(none | some(:spare_zeros)) | :too_few(_) => []
   }
 
   // The terms are here so that a failure shows them.
   shown = "from a({whole.first}), holding {spare_count}: {whole.terms}"
   expect (shown, rules) == (shown, plain_search(whole, spare_count, :refused))
   if rules.is_empty() {
-    has_untestable = not plain_search(whole, spare_count, :allowed).is_empty()
-    expect (shown, searched is :no_rule(some(:untestable))) == (shown, has_untestable)
+    has_spare_zeros = not plain_search(whole, spare_count, :allowed).is_empty()
+    expect (shown, searched is :no_rule(some(:spare_zeros))) == (shown, has_spare_zeros)
   }
 }
 

@@ -32,6 +32,14 @@ pub type Confirmed {
   // The spare terms aren't just zeros that any multipliers would give.
   claim can_test(@sequence.terms, @spare_count, @rule.lags())
 
+// Why a rule that fitted wasn't confirmed.
+pub type NearMiss =
+  // The simplest one didn't give the spare term at this position.
+  | failed(position: Int)
+  // One was turned down only because the spare terms are zeros that can't test it. This takes the
+  // place of a failure.
+  | spare_zeros
+
 // A shape that has been tried, the index from which its equation held, and whether a rule of that
 // shape could give the spare terms too.
 data Tried { shape: Shape, holds_from: Int, may_hold: Bool }
@@ -52,10 +60,7 @@ pub type Trial {
   least_order: Size?,
   tried: List<Tried> = [],
   pub readonly confirmed: Confirmed? = none,
-  // The position of the spare term that the first rejected proposal didn't give.
-  pub readonly first_failure: Int? = none,
-  // True once a rule has been turned down only for spare zeros that can't test it.
-  pub readonly has_untestable: Bool = false,
+  pub readonly near_miss: NearMiss? = none,
 }
   claim 1 <= @spare_count <= @sequence.terms.size
   // The fitter has the terms before the spare ones, and no others.
@@ -78,19 +83,18 @@ pub fn Trial.new(take sequence: Sequence, spare_count: Size) -> Trial {
 }
 
 // True if a rule is confirmed, or would be if the spare terms could test it.
-pub fn Trial.has_fit(self) -> Bool { @confirmed is not none or @has_untestable }
+pub fn Trial.has_fit(self) -> Bool { @confirmed is not none or @near_miss is some(:spare_zeros) }
 
 // Tests the fitter's proposals of this shape on the spare terms, unless a rule is confirmed
-// already. `is_explained` says that the report has an untestable rule or pair to tell of, if it
-// comes to that.
-pub fn Trial.attempt(edit self, shape: Shape, is_explained: Bool) {
+// already. `known` is the near miss that the whole search has to tell of so far.
+pub fn Trial.attempt(edit self, shape: Shape, known: NearMiss?) {
   claim @sequence == old @sequence and @spare_count == old @spare_count
 
   if @confirmed is not none { return }
 
-  // Among zeros, many long rules fit by chance. Once there's an untestable one, the others matter
-  // only if they could be confirmed.
-  needs_reason = not is_explained and not @has_untestable
+  // Among zeros, many long rules fit by chance. Once spare zeros have turned one down, the others
+  // matter only if they could be confirmed.
+  needs_reason = known is not some(:spare_zeros) and @near_miss is not some(:spare_zeros)
   is_long_enough = @least_order is some(least) and shape.order >= least
   if not needs_reason and not is_long_enough { return }
 
@@ -102,14 +106,14 @@ pub fn Trial.attempt(edit self, shape: Shape, is_explained: Bool) {
 
   // A shape that's sure to miss a spare term is worth trying only so that the report can name that
   // term. Trying it mustn't rule out a longer one that could be confirmed.
-  may_explain = needs_reason and @first_failure is none and covering.is_empty()
+  may_explain = needs_reason and @near_miss is none and covering.is_empty()
   may_hold = @screen.may_hold_after(shape, start)
   if not may_explain and not may_hold { return }
   @tried.push(Tried { shape, holds_from: start, may_hold })
   match @preview(shape, needs_reason) {
     :promising => @confirm(shape)
     :hopeless(first_miss) => if may_explain {
-      @first_failure = first_miss.map(index => @sequence.position(index))
+      @near_miss = first_miss.map(index => NearMiss.failed(@sequence.position(index)))
     }
   }
 }
@@ -147,7 +151,7 @@ fn Trial.confirm(edit self, shape: Shape) {
         return
       }
 
-      @has_untestable = true
+      @near_miss = :spare_zeros
     }
   }
 }

@@ -7,14 +7,14 @@ import math
 import os
 import subprocess
 
-IDLE = "A rule fitted the earlier terms, but the spare terms are zeros that can't test it."
+SPARE_ZEROS = "A rule fitted the earlier terms, but the spare terms are zeros that can't test it."
 
 
 def check(terms):
     given = " ".join(map(str, terms))
     command = [os.environ["PROGRAM"], "--hold=3"]
     done = subprocess.run(command, input=given, capture_output=True, text=True, timeout=10)
-    assert done.returncode == 1 and done.stdout.splitlines()[1] == IDLE, done.stdout[:999]
+    assert done.returncode == 1 and done.stdout.splitlines()[1] == SPARE_ZEROS, done.stdout[:999]
 
 
 def catalan(n):
