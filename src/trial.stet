@@ -40,14 +40,21 @@ pub type NearMiss =
   // place of a failure.
   | spare_zeros
 
-// A shape that has been tried, the index from which its equation held, and whether a rule of that
-// shape could give the spare terms too.
-data Tried { shape: Shape, holds_from: Int, may_hold: Bool }
+// What a trial is still looking for. Once spare zeros have turned a rule down, the report has its
+// near miss, and the many long rules that fit among zeros matter only if they could be confirmed.
+type Goal = rule_or_near_miss | rule_only
+
+// A shape whose equation the fitted terms bear out, from the index `holds_from` on.
+data Candidate { shape: Shape, holds_from: Int }
 
 // A rule also fits every shape that's longer and of higher degree. Unless such a shape explains
 // more of the terms, fitting it would only find the same rule in disguise.
-fn Tried.covers(self, shape: Shape, holds_from: Int) -> Bool {
-  @shape.order <= shape.order and @shape.degree <= shape.degree and @holds_from <= holds_from
+fn Candidate.disguises_any(self, others: [Candidate]) -> Bool {
+  others.any(other => {
+    other.shape.order <= @shape.order
+      and other.shape.degree <= @shape.degree
+      and other.holds_from <= @holds_from
+  })
 }
 
 pub type Trial {
@@ -58,8 +65,12 @@ pub type Trial {
   screen: Screen,
   // No rule that reaches back less could be confirmed. It's none if no rule at all could.
   least_order: Size?,
-  tried: List<Tried> = [],
+  // The candidates so far that could give the spare terms too.
+  contenders: List<Candidate> = [],
   pub readonly confirmed: Confirmed? = none,
+  // Candidates that were sure to miss a spare term, and were tried just for the report. They're
+  // kept apart from the contenders, since they mustn't rule out a longer rule.
+  explained: List<Candidate> = [],
   pub readonly near_miss: NearMiss? = none,
 }
   claim 1 <= @spare_count <= @sequence.terms.size
@@ -87,58 +98,37 @@ pub fn Trial.has_fit(self) -> Bool { @confirmed is not none or @near_miss is som
 
 // Tests the fitter's proposals of this shape on the spare terms, unless a rule is confirmed
 // already. `known` is the near miss that the whole search has to tell of so far.
+//
+// Its helpers come in three groups below: those that choose the rule, those that only save time,
+// and those that only serve the report.
 pub fn Trial.attempt(edit self, shape: Shape, known: NearMiss?) {
   claim @sequence == old @sequence and @spare_count == old @spare_count
 
-  if @confirmed is not none { return }
-
-  // Among zeros, many long rules fit by chance. Once spare zeros have turned one down, the others
-  // matter only if they could be confirmed.
-  needs_reason = known is not some(:spare_zeros) and @near_miss is not some(:spare_zeros)
-  is_long_enough = @least_order is some(least) and shape.order >= least
-  if not needs_reason and not is_long_enough { return }
-
-  // No rule starts before it has terms to reach back to, so this needs no costly estimate.
-  if @tried.any(earlier => earlier.may_hold and earlier.covers(shape, shape.order)) { return }
-  start = @fitter.likely_start(shape) else return
-  covering = @tried.filter(earlier => earlier.covers(shape, start))
-  if covering.any(earlier => earlier.may_hold) { return }
-
-  // A shape that's sure to miss a spare term is worth trying only so that the report can name that
-  // term. Trying it mustn't rule out a longer one that could be confirmed.
-  may_explain = needs_reason and @near_miss is none and covering.is_empty()
-  may_hold = @screen.may_hold_after(shape, start)
-  if not may_explain and not may_hold { return }
-  @tried.push(Tried { shape, holds_from: start, may_hold })
-  match @preview(shape, needs_reason) {
-    :promising => @confirm(shape)
-    :hopeless(first_miss) => if may_explain {
-      @near_miss = first_miss.map(index => NearMiss.failed(@sequence.position(index)))
+  goal = @goal(known)
+  if @confirmed is not none or @can_skip(shape, goal) { return }
+  candidate = @new_candidate(shape) else return
+  if @screen.may_hold_after(shape, candidate.holds_from) {
+    @contenders.push(candidate)
+    match @preview(shape, goal) {
+      :promising => @confirm(shape)
+      :hopeless(first_miss) => if @wants_failure(candidate, goal) { @note_failure(first_miss) }
     }
+  } else if @wants_failure(candidate, goal) {
+    @explain_failure(candidate)
   }
 }
 
-// If a hopeless shape has a rule that misses a spare term, this has the first one's index.
-type Prospect = promising | hopeless(first_miss: Size?)
+// Choosing the rule
 
-// Rehearses `confirm` modulo a prime. A rule that fits by chance has huge coefficients, which would
-// take minutes to work out exactly.
-fn Trial.preview(self, shape: Shape, needs_reason: Bool) -> Prospect {
-  whole = @screen.reduced
-  var first_miss: Size? = none
-  for rule in sketch(whole.prefix(@fitter.seen.terms.size), shape).rules {
-    if rule.start > @fitter.latest_start_for(shape) { continue }
-    if not needs_reason and not can_test(@sequence.terms, @spare_count, rule.lags()) { continue }
-    if rule.first_miss(whole, from: @fitter.seen.terms.size) is some(miss) {
-      if first_miss is none { first_miss = miss }
-    } else if is_cross_checked(rule, whole) {
-      return :promising
-    }
-  }
+// Returns none if no rule of this shape fits, or if it would be a contender's in disguise.
+fn Trial.new_candidate(edit self, shape: Shape) -> Candidate? {
+  claim @sequence == old @sequence and @spare_count == old @spare_count
 
-  :hopeless(first_miss)
+  candidate = Candidate { shape, holds_from: try @fitter.likely_start(shape) }
+  if candidate.disguises_any(@contenders) { none } else { candidate }
 }
 
+// Works out the shape's rules exactly, and keeps the first that passes every check.
 fn Trial.confirm(edit self, shape: Shape) {
   claim @sequence == old @sequence and @spare_count == old @spare_count
 
@@ -154,4 +144,64 @@ fn Trial.confirm(edit self, shape: Shape) {
       @near_miss = :spare_zeros
     }
   }
+}
+
+// Saving time
+
+fn Trial.goal(self, known: NearMiss?) -> Goal {
+  has_spare_zeros = known is some(:spare_zeros) or @near_miss is some(:spare_zeros)
+  if has_spare_zeros { :rule_only } else { :rule_or_near_miss }
+}
+
+// True if the shape can be seen to be of no use without the fitter's costly estimate.
+fn Trial.can_skip(self, shape: Shape, goal: Goal) -> Bool {
+  is_long_enough = @least_order is some(least) and shape.order >= least
+  if goal is :rule_only and not is_long_enough { return true }
+
+  // No rule starts before it has terms to reach back to.
+  Candidate { shape, holds_from: shape.order }.disguises_any(@contenders)
+}
+
+// If a hopeless shape has a rule that misses a spare term, this has the first one's index.
+type Prospect = promising | hopeless(first_miss: Size?)
+
+// Rehearses `confirm` modulo a prime. A rule that fits by chance has huge coefficients, which would
+// take minutes to work out exactly.
+fn Trial.preview(self, shape: Shape, goal: Goal) -> Prospect {
+  whole = @screen.reduced
+  var first_miss: Size? = none
+  for rule in sketch(whole.prefix(@fitter.seen.terms.size), shape).rules {
+    if rule.start > @fitter.latest_start_for(shape) { continue }
+    if goal is :rule_only and not can_test(@sequence.terms, @spare_count, rule.lags()) { continue }
+    if rule.first_miss(whole, from: @fitter.seen.terms.size) is some(miss) {
+      if first_miss is none { first_miss = miss }
+    } else if is_cross_checked(rule, whole) {
+      return :promising
+    }
+  }
+
+  :hopeless(first_miss)
+}
+
+// Serving the report
+
+// The report names the term that the simplest rule misses, so it takes only the first.
+fn Trial.wants_failure(self, candidate: Candidate, goal: Goal) -> Bool {
+  goal is :rule_or_near_miss and @near_miss is none and not candidate.disguises_any(@explained)
+}
+
+// The screen has shown that this candidate misses some spare term, but not which.
+fn Trial.explain_failure(edit self, candidate: Candidate) {
+  claim @sequence == old @sequence and @spare_count == old @spare_count
+
+  @explained.push(candidate)
+  if @preview(candidate.shape, :rule_or_near_miss) is :hopeless(first_miss) {
+    @note_failure(first_miss)
+  }
+}
+
+fn Trial.note_failure(edit self, first_miss: Size?) {
+  claim @sequence == old @sequence and @spare_count == old @spare_count
+
+  if first_miss is some(index) { @near_miss = :failed(@sequence.position(index)) }
 }
