@@ -2,7 +2,7 @@
 import big { Integer, is_congruent }
 import ./fraction { Factor, is_common_factor, is_lowest }
 
-// Unlike the search's moduli, it can be of any size, and needn't be prime.
+// Unlike the search's primes, it can be of any size, and needn't be prime.
 pub type Modulus { pub readonly number: Integer }
   claim @number.value() >= 2
 

@@ -3,7 +3,7 @@
 // Predicting the spare terms isn't always enough. Between zeros, every other equation is 0 = 0
 // whatever the coefficients are, and so is each one in a tail of zeros. A long rule can then spend
 // its coefficients on any terms at all, and never be tested. Repeats can hide the same thing.
-import ./modular { Modulus, Residue, unit_vector }
+import ./prime_field { PrimeField, Residue, unit_vector }
 import ./reduced { Reduced }
 import ./screen { Span, can_miss_just_one }
 import ./sketch { Sketch }
@@ -25,7 +25,7 @@ pub fn is_cross_checked(rule: Sketch, sequence: Reduced) -> Bool {
   is_quicker = F64(equations.size).powi(2) * F64(spans.size) < F64(columns.size).powi(3)
   if is_quicker and can_miss_just_one(sequence, rule.start, spans) { return false }
 
-  can_spare_each(equations, columns.size, sequence.modulus)
+  can_spare_each(equations, columns.size, sequence.field)
 }
 
 // What the coefficients that aren't zero are multiplied by, for each term that the rule gives.
@@ -38,22 +38,22 @@ fn equations_in_use(rule: Sketch, sequence: Reduced) -> List<List<Residue>> {
 }
 
 // True if the equations fix `width` coefficients up to scale, whichever one is left out.
-fn can_spare_each(equations: [List<Residue>], width: Size, modulus: Modulus) -> Bool {
+fn can_spare_each(equations: [List<Residue>], width: Size, field: PrimeField) -> Bool {
   // A basis of the solutions so far. One of them is left when the rule is fixed up to scale.
   var solutions = List.filled_by(width, at => unit_vector(width, at))
 
   // For each equation that can't be spared yet, a vector that meets all the others, but not it.
   var rivals = List<List<Residue>>()
   for factors in equations {
-    invariant modulus.bounds_each(solutions) and modulus.bounds_each(rivals)
+    invariant field.bounds_each(solutions) and field.bounds_each(rivals)
 
-    if solutions.find_where(solution => modulus.dot(solution, factors) != 0) is some(at) {
+    if solutions.find_where(solution => field.dot(solution, factors) != 0) is some(at) {
       pivot = solutions.remove(at)
-      cancel_errors(edit solutions, pivot, factors, modulus)
-      cancel_errors(edit rivals, pivot, factors, modulus)
+      cancel_errors(edit solutions, pivot, factors, field)
+      cancel_errors(edit rivals, pivot, factors, field)
       rivals.push(pivot)
     } else {
-      rivals.retain(rival => modulus.dot(rival, factors) == 0)
+      rivals.retain(rival => field.dot(rival, factors) == 0)
     }
 
     if solutions.size == 1 and rivals.is_empty() { return true }
@@ -79,14 +79,14 @@ fn cancel_errors(
   edit vectors: List<List<Residue>>,
   pivot: [Residue],
   factors: [Residue],
-  modulus: Modulus,
+  field: PrimeField,
 ) {
-  proved require modulus.bounds_each(vectors)
-  claim modulus.bounds_each(vectors)
+  proved require field.bounds_each(vectors)
+  claim field.bounds_each(vectors)
 
-  scale = modulus.inverse(modulus.dot(pivot, factors))
+  scale = field.inverse(field.dot(pivot, factors))
   for edit vector in vectors {
-    share = modulus.multiply(modulus.dot(vector, factors), scale)
-    modulus.subtract_multiple(edit vector, pivot, share)
+    share = field.multiply(field.dot(vector, factors), scale)
+    field.subtract_multiple(edit vector, pivot, share)
   }
 }

@@ -10,7 +10,7 @@ fn is_checked(lead: Int, multiplier: Int, terms: Str) -> Bool {
   multipliers: List<Polynomial> = [polynomial_of([0]), polynomial_of([multiplier])]
   rule = Recurrence { lead: polynomial_of([lead]), multipliers, start: 2 }
   reduced = Reduced(sequence_of(terms))
-  is_cross_checked(Sketch.of(rule, Shape { order: 2, degree: 0 }, reduced.modulus), reduced)
+  is_cross_checked(Sketch.of(rule, Shape { order: 2, degree: 0 }, reduced.field), reduced)
 }
 
 test is_checked {
@@ -22,7 +22,7 @@ test is_checked {
 }
 
 test "a rule isn't refused because a prime hides its terms" {
-  prime = Reduced(sequence_of("1 0 1 0 1")).modulus.prime
+  prime = Reduced(sequence_of("1 0 1 0 1")).field.prime
   terms = "{prime} 0 {prime} 0 {prime}"
   expect is_checked(1, 1, terms)
 }
@@ -38,7 +38,7 @@ test "the sweep refuses only rules that elimination refuses" {
         if not can_miss_just_one(reduced, rule.start, spans_in_use(rule)) { continue }
         refused_count += 1
         equations = equations_in_use(rule, reduced)
-        expect not can_spare_each(equations, rule.columns_in_use().size, reduced.modulus)
+        expect not can_spare_each(equations, rule.columns_in_use().size, reduced.field)
       }
     }
   }

@@ -16,7 +16,7 @@ pub fn long_fit(sequence: Sequence, shape: Shape) -> Fit {
   outline = sketch(first, shape)
   holds_from = outline.holds_from
   var known = outline.rules.map(_ => Remainders(shape.size()))
-  for index, rule in outline.rules { known[index].add(rule.coefficients, first.modulus) }
+  for index, rule in outline.rules { known[index].add(rule.coefficients, first.field) }
   var prime_count = 1
   loop {
     if checked_guesses(known, sequence, shape, holds_from) is some(solutions) {
@@ -28,7 +28,7 @@ pub fn long_fit(sequence: Sequence, shape: Shape) -> Fit {
       reduced = reductions.next()
       other = sketch(reduced, shape)
       if not other.is_like(outline) { panic("two drawn primes disagree, so one was unlucky") }
-      for index, rule in other.rules { known[index].add(rule.coefficients, reduced.modulus) }
+      for index, rule in other.rules { known[index].add(rule.coefficients, reduced.field) }
     }
 
     prime_count *= 2

@@ -7,15 +7,15 @@
 import random { Rng }
 import sha256
 import ./fit { Shape }
-import ./modular { Modulus, Residue }
+import ./prime_field { PrimeField, Residue }
 import ./sequence { Sequence }
 
 pub type Reduced {
-  pub readonly modulus: Modulus,
+  pub readonly field: PrimeField,
   pub readonly positions: List<Residue>,
   pub readonly terms: List<Residue>,
 } where positions.size == terms.size
-  claim @modulus.bounds(@positions) and @modulus.bounds(@terms)
+  claim @field.bounds(@positions) and @field.bounds(@terms)
 
 pub fn Reduced.new(sequence: Sequence) -> Reduced {
   var reductions = Reductions(sequence)
@@ -40,39 +40,39 @@ pub fn Reductions.new(sequence: Sequence) -> Reductions {
 
 pub fn Reductions.next(edit self) -> Reduced {
   loop {
-    if Reduced.modulo(@sequence, Modulus.draw(edit @rng)) is some(reduced) { return reduced }
+    if Reduced.modulo(@sequence, PrimeField.draw(edit @rng)) is some(reduced) { return reduced }
   }
 }
 
 // Returns none if the prime divides a denominator.
-fn Reduced.modulo(sequence: Sequence, modulus: Modulus) -> Reduced? {
+fn Reduced.modulo(sequence: Sequence, field: PrimeField) -> Reduced? {
   var terms = List<Residue>()
   for term in sequence.terms {
-    bottom = modulus.of_integer(term.denominator)
+    bottom = field.of_integer(term.denominator)
     if bottom == 0 { return none }
-    terms.push(modulus.multiply(modulus.of_integer(term.numerator), modulus.inverse(bottom)))
+    terms.push(field.multiply(field.of_integer(term.numerator), field.inverse(bottom)))
   }
 
-  positions = List.filled_by(terms.size, index => modulus.of_int(sequence.position(index)))
-  Reduced { modulus, positions, terms }
+  positions = List.filled_by(terms.size, index => field.of_int(sequence.position(index)))
+  Reduced { field, positions, terms }
 }
 
 pub fn Reduced.prefix(self, count: Size) -> Reduced {
   require count <= @terms.size
 
-  Reduced { modulus: @modulus, positions: @positions[..count], terms: @terms[..count] }
+  Reduced { field: @field, positions: @positions[..count], terms: @terms[..count] }
 }
 
 // What each of a shape's coefficients is multiplied by at this index.
 pub fn Reduced.equation(self, shape: Shape, index: Int) -> List<Residue> {
-  claim @modulus.bounds(result)
+  claim @field.bounds(result)
 
   var factors = List<Residue>()
   for term in reverse @terms[index - shape.order..index + 1] {
     factors.push(term)
     var factor = term
     for _ in 0..shape.degree {
-      factor = @modulus.multiply(factor, @positions[index])
+      factor = @field.multiply(factor, @positions[index])
       factors.push(factor)
     }
   }

@@ -1,7 +1,7 @@
 // Works out a list of fractions from their residues modulo more and more primes.
 import big { Integer }
 import ./fit { Vector, lowest_terms }
-import ./modular { Modulus, Residue }
+import ./prime_field { PrimeField, Residue }
 
 // Each value is known modulo `product`, which is that of the primes so far.
 pub type Remainders { product: Integer, values: List<Integer> }
@@ -11,19 +11,19 @@ pub fn Remainders.new(count: Size) -> Remainders {
 }
 
 // This is the Chinese remainder theorem. A prime that has been added before adds nothing.
-pub fn Remainders.add(edit self, residues: [Residue], modulus: Modulus) {
+pub fn Remainders.add(edit self, residues: [Residue], field: PrimeField) {
   require residues.size == @values.size
-  proved require modulus.bounds(residues)
+  proved require field.bounds(residues)
 
-  product = modulus.of_integer(@product)
+  product = field.of_integer(@product)
   if product == 0 { return }
-  scale = modulus.inverse(product)
+  scale = field.inverse(product)
   for index, edit value in @values {
-    gap = modulus.subtract(residues[index], modulus.of_integer(value))
-    value = value.add(@product.mul_int(Int(modulus.multiply(gap, scale))))
+    gap = field.subtract(residues[index], field.of_integer(value))
+    value = value.add(@product.mul_int(Int(field.multiply(gap, scale))))
   }
 
-  @product = @product.mul_int(Int(modulus.prime))
+  @product = @product.mul_int(Int(field.prime))
 }
 
 // Guesses whole numbers with no common factor that are in the same ratios as the fractions, one of

@@ -6,7 +6,7 @@
 // order. It's the iterative order basis algorithm of Beckermann and Labahn, keeping only the
 // errors.
 import ./fit { Shape }
-import ./modular { Modulus, Residue }
+import ./prime_field { PrimeField, Residue }
 import ./reduced { Reduced }
 import ./sequence { Sequence }
 
@@ -53,20 +53,20 @@ pub fn can_miss_just_one(reduced: Reduced, start: Size, spans: [Span]) -> Bool {
   require not spans.is_empty()
 
   // Each generator begins below zero, so that it fits in its span up to a growth of 0.
-  modulus = reduced.modulus
+  field = reduced.field
   var basis = spans.map(span => Generator {
     growth: span.lowest - span.highest,
     errors: List.filled_by(reduced.terms.size - start, row => {
-      factor = modulus.power(reduced.positions[start + row], u64(span.lowest))
-      modulus.multiply(factor, reduced.terms[start + row - span.lag])
+      factor = field.power(reduced.positions[start + row], u64(span.lowest))
+      field.multiply(factor, reduced.terms[start + row - span.lag])
     }),
   })
 
   family = Family.of_order(spans.size - 1)
-  rows = sweep_from(basis, family, modulus)
+  rows = sweep_from(basis, family, field)
   last = rows.find_last_where(met => met.high <= 0) else return false
   for edit generator in basis { generator.errors[last] = 0 }
-  others = sweep_from(basis, family, modulus)
+  others = sweep_from(basis, family, field)
   others.count(met => met.high <= 0) < rows.count(met => met.high <= 0)
 }
 
@@ -83,12 +83,12 @@ fn place_of(shape: Shape) -> (Family, Size, Size) {
 // A generator of the solutions: the least growth that it fits in, and its error in each row.
 data Generator { growth: Int, errors: List<Residue> }
 
-spec fn are_bounded(basis: [Generator], modulus: Modulus) -> Bool {
-  every generator in basis { modulus.bounds(generator.errors) }
+spec fn are_bounded(basis: [Generator], field: PrimeField) -> Bool {
+  every generator in basis { field.bounds(generator.errors) }
 }
 
 fn generators(reduced: Reduced, family: Family) -> List<Generator> {
-  claim are_bounded(result, reduced.modulus)
+  claim are_bounded(result, reduced.field)
 
   residues = reduced.terms.reversed()
   count = residues.size
@@ -108,7 +108,7 @@ fn generators(reduced: Reduced, family: Family) -> List<Generator> {
       var errors = copy residues
       for _ in 0..=degree {
         all.push(Generator { growth: 0, errors })
-        for row, edit error in errors { error = reduced.modulus.multiply(error, Residue(row)) }
+        for row, edit error in errors { error = reduced.field.multiply(error, Residue(row)) }
       }
 
       all
@@ -118,15 +118,15 @@ fn generators(reduced: Reduced, family: Family) -> List<Generator> {
 
 // Returns the growths that meet each row, from the last term backward.
 fn sweep(reduced: Reduced, family: Family) -> List<Growths> {
-  sweep_from(generators(reduced, family), family, reduced.modulus)
+  sweep_from(generators(reduced, family), family, reduced.field)
 }
 
-fn sweep_from(take basis: List<Generator>, family: Family, modulus: Modulus) -> List<Growths> {
-  proved require are_bounded(basis, modulus)
+fn sweep_from(take basis: List<Generator>, family: Family, field: PrimeField) -> List<Growths> {
+  proved require are_bounded(basis, field)
 
   var rows = List<Growths>()
   for row in 0..basis[0].errors.size {
-    invariant are_bounded(basis, modulus)
+    invariant are_bounded(basis, field)
 
     low = basis.map(each => each.growth).min() else panic("a family has a generator")
     at = basis.find_min_by(each => (each.errors[row] == 0, each.growth))
@@ -138,16 +138,16 @@ fn sweep_from(take basis: List<Generator>, family: Family, modulus: Modulus) -> 
 
     var pivot = basis.swap_remove(at)
     rows.push(Growths { low, high: pivot.growth })
-    scale = modulus.inverse(pivot.errors[row])
+    scale = field.inverse(pivot.errors[row])
     for edit other in basis {
-      modulus.subtract_multiple(
+      field.subtract_multiple(
         edit other.errors[row..],
         pivot.errors[row..],
-        modulus.multiply(other.errors[row], scale),
+        field.multiply(other.errors[row], scale),
       )
     }
 
-    pivot.grow(family, row, modulus)
+    pivot.grow(family, row, field)
     basis.push(pivot)
   }
 
@@ -156,9 +156,9 @@ fn sweep_from(take basis: List<Generator>, family: Family, modulus: Modulus) -> 
 
 // Clears a generator's error in this row, by reaching back one more term or by a factor that's zero
 // at the row's position.
-fn Generator.grow(edit self, family: Family, row: Size, modulus: Modulus) {
-  proved require modulus.bounds(@errors)
-  claim modulus.bounds(@errors)
+fn Generator.grow(edit self, family: Family, row: Size, field: PrimeField) {
+  proved require field.bounds(@errors)
+  claim field.bounds(@errors)
 
   @growth += 1
   match family {
@@ -167,7 +167,7 @@ fn Generator.grow(edit self, family: Family, row: Size, modulus: Modulus) {
       @errors.insert(row, 0)
     }
     :of_order(_) => for distance, edit error in @errors[row..] {
-      error = modulus.multiply(error, Residue(distance))
+      error = field.multiply(error, Residue(distance))
     }
   }
 }

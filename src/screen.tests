@@ -46,6 +46,6 @@ test "a shape is ruled out just where it would have to give an irregular term" {
 }
 
 test "agrees with exact fitting on terms that are built from another list's prime" {
-  prime = Screen(sequence_of("5 0 7 2")).reduced.modulus.prime
+  prime = Screen(sequence_of("5 0 7 2")).reduced.field.prime
   expect_same_as_fit(each("5 {prime} 7 2", "5 1/{prime} 7 2"))
 }

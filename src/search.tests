@@ -301,7 +301,7 @@ fn disguised_terms(edit rng: random.Rng, number: Int) -> Text {
 test "no number hides a rule, even one that a search has worked modulo" (seed: u64) {
   set_time_limit(120s)
   var rng = random.new(seed)
-  used = Int(Reduced(sequence_of("2 1 1 1 1")).modulus.prime)
+  used = Int(Reduced(sequence_of("2 1 1 1 1")).field.prime)
   for number in [used, 3_141_592_661, 1_000_000_007, 2.pow(32), 2.pow(61) - 1] {
     for _ in 0..5 {
       expect_same_as_plain(sequence_of(disguised_terms(edit rng, number)), 3)

@@ -1,6 +1,6 @@
 // Fits a recurrence of one shape modulo a prime. That's quick, since no number grows.
 import ./fit { Shape }
-import ./modular { Modulus, Residue, unit_vector }
+import ./prime_field { PrimeField, Residue, unit_vector }
 import ./recurrence { Recurrence }
 import ./reduced { Reduced }
 
@@ -8,22 +8,22 @@ import ./reduced { Reduced }
 // out as in `Reduced.equation`.
 pub data Sketch { shape: Shape, coefficients: List<Residue>, start: Size }
 
-pub fn Sketch.of(rule: Recurrence, shape: Shape, modulus: Modulus) -> Sketch {
-  claim modulus.bounds(result.coefficients)
+pub fn Sketch.of(rule: Recurrence, shape: Shape, field: PrimeField) -> Sketch {
+  claim field.bounds(result.coefficients)
 
   right = rule.multipliers.flat_map(each => each.coefficients.map(value => value.neg()))
-  coefficients = (rule.lead.coefficients + right).map(value => modulus.of_integer(value))
+  coefficients = (rule.lead.coefficients + right).map(value => field.of_integer(value))
   Sketch { shape, coefficients, start: rule.start }
 }
 
 // Returns the index of the first term from `from` on that the rule doesn't give.
 pub fn Sketch.first_miss(self, sequence: Reduced, from: Size) -> Size? {
-  proved require sequence.modulus.bounds(@coefficients)
+  proved require sequence.field.bounds(@coefficients)
 
-  modulus = sequence.modulus
+  field = sequence.field
   for index in from..sequence.terms.size {
-    lead = modulus.evaluate(@coefficients[..@shape.degree + 1], sequence.positions[index])
-    error = modulus.dot(@coefficients, sequence.equation(@shape, index))
+    lead = field.evaluate(@coefficients[..@shape.degree + 1], sequence.positions[index])
+    error = field.dot(@coefficients, sequence.equation(@shape, index))
     if lead == 0 or error != 0 { return index }
   }
 
@@ -67,17 +67,17 @@ type Generator = List<Residue>
 // Takes the equations just as `fit` does, and finds the same rules, unless the prime happens to
 // divide one of its determinants.
 pub fn sketch(sequence: Reduced, shape: Shape) -> Sketches {
-  claim every rule in result.rules { sequence.modulus.bounds(rule.coefficients) }
+  claim every rule in result.rules { sequence.field.bounds(rule.coefficients) }
 
-  modulus = sequence.modulus
+  field = sequence.field
   var solutions = List.filled_by(shape.order + 1, lag => unit_vector(shape.order + 1, lag))
   var borne_out = List<Generator>(), borne_out_at = 0, is_adjusted = true
   var holds_from = sequence.terms.size
   for index in reverse shape.order..sequence.terms.size {
     factors = factors_by_power(sequence, shape, index)
-    errors = solutions.map(solution => modulus.dot(solution, factors[..solution.size]))
+    errors = solutions.map(solution => field.dot(solution, factors[..solution.size]))
     if errors.any(error => error != 0) {
-      narrow(edit solutions, errors, sequence.positions[index], shape, modulus)
+      narrow(edit solutions, errors, sequence.positions[index], shape, field)
       if solutions.is_empty() { break }
       is_adjusted = true
     } else {
@@ -92,12 +92,11 @@ pub fn sketch(sequence: Reduced, shape: Shape) -> Sketches {
   }
 
   var rules = List<Sketch>()
-  for coefficients in take echelon_basis(borne_out, shape, modulus) {
+  for coefficients in take echelon_basis(borne_out, shape, field) {
     // Where the lead is zero, the equation holds without giving a term, so the rule starts after
     // that.
     lead = coefficients[..shape.degree + 1]
-    last_zero =
-      sequence.positions[holds_from..].find_last_where(n => modulus.evaluate(lead, n) == 0)
+    last_zero = sequence.positions[holds_from..].find_last_where(n => field.evaluate(lead, n) == 0)
     start = holds_from + if last_zero is some(offset) { offset + 1 } else { 0 }
     if start <= borne_out_at { rules.push(Sketch { shape, coefficients, start }) }
   }
@@ -107,11 +106,11 @@ pub fn sketch(sequence: Reduced, shape: Shape) -> Sketches {
 
 // What each of a generator's coefficients is multiplied by at this index.
 fn factors_by_power(sequence: Reduced, shape: Shape, index: Int) -> List<Residue> {
-  claim sequence.modulus.bounds(result)
+  claim sequence.field.bounds(result)
 
   var factors = sequence.terms[index - shape.order..index + 1].reversed()
   for lower in 0..shape.size() - factors.size {
-    factors.push(sequence.modulus.multiply(factors[lower], sequence.positions[index]))
+    factors.push(sequence.field.multiply(factors[lower], sequence.positions[index]))
   }
 
   factors
@@ -125,34 +124,34 @@ fn narrow(
   take errors: List<Residue>,
   position: Residue,
   shape: Shape,
-  modulus: Modulus,
+  field: PrimeField,
 ) {
-  proved require modulus.bounds_each(solutions), modulus.bounds(errors), position < modulus.prime
-  claim modulus.bounds_each(solutions)
+  proved require field.bounds_each(solutions), field.bounds(errors), position < field.prime
+  claim field.bounds_each(solutions)
 
   at = List
       .filled_by(errors.size, index => (errors[index] == 0, solutions[index].size))
       .find_min_by(rank => rank)
     else panic("some solution has an error")
   pivot = solutions.remove(at)
-  scale = modulus.inverse(errors.remove(at))
+  scale = field.inverse(errors.remove(at))
   for index, edit other in solutions {
     if errors[index] == 0 { continue }
-    share = modulus.multiply(errors[index], scale)
-    modulus.subtract_multiple(edit other[..pivot.size], pivot, share)
+    share = field.multiply(errors[index], scale)
+    field.subtract_multiple(edit other[..pivot.size], pivot, share)
   }
 
   if pivot.size < shape.size() {
     var raised = List.filled(shape.order + 1, Residue(0)) + pivot
-    modulus.subtract_multiple(edit raised[..pivot.size], pivot, position)
+    field.subtract_multiple(edit raised[..pivot.size], pivot, position)
     solutions.push(raised)
   }
 }
 
 // The generator times each power of n that there's room for, laid out as in a `Sketch`.
 fn multiples(generator: Generator, shape: Shape) -> List<List<Residue>> {
-  claim every modulus: Modulus {
-    if modulus.bounds(generator) { modulus.bounds_each(result) }
+  claim every field: PrimeField {
+    if field.bounds(generator) { field.bounds_each(result) }
   }
 
   lags = shape.order + 1
@@ -169,24 +168,24 @@ fn multiples(generator: Generator, shape: Shape) -> List<List<Residue>> {
 // The one basis of these solutions in which each vector ends in a 1, at a place where the others
 // are zero. Those that end soonest come first. Being unique, it stands for the same rules under
 // every prime.
-fn echelon_basis(solutions: [Generator], shape: Shape, modulus: Modulus) -> List<List<Residue>> {
-  proved require modulus.bounds_each(solutions)
-  claim modulus.bounds_each(result)
+fn echelon_basis(solutions: [Generator], shape: Shape, field: PrimeField) -> List<List<Residue>> {
+  proved require field.bounds_each(solutions)
+  claim field.bounds_each(result)
 
   var rest = solutions.flat_map(solution => multiples(solution, shape))
   var basis = List<List<Residue>>()
   for column in reverse 0..shape.size() {
-    invariant modulus.bounds_each(rest) and modulus.bounds_each(basis)
+    invariant field.bounds_each(rest) and field.bounds_each(basis)
 
     at = rest.find_where(vector => vector[column] != 0) else continue
-    scale = modulus.inverse(rest[at][column])
-    pivot = rest.remove(at).map(value => modulus.multiply(value, scale))
+    scale = field.inverse(rest[at][column])
+    pivot = rest.remove(at).map(value => field.multiply(value, scale))
     for edit vector in rest {
-      modulus.subtract_multiple(edit vector, pivot, copy vector[column])
+      field.subtract_multiple(edit vector, pivot, copy vector[column])
     }
 
     for edit vector in basis {
-      modulus.subtract_multiple(edit vector, pivot, copy vector[column])
+      field.subtract_multiple(edit vector, pivot, copy vector[column])
     }
 
     basis.insert(0, pivot)

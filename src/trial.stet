@@ -135,7 +135,7 @@ fn Trial.confirm(edit self, shape: Shape) {
   reduced = @screen.reduced
   for rule in @fitter.propose(shape) {
     if rule.first_miss(@sequence) is none
-        and is_cross_checked(Sketch.of(rule, shape, reduced.modulus), reduced) {
+        and is_cross_checked(Sketch.of(rule, shape, reduced.field), reduced) {
       if can_test(@sequence.terms, @spare_count, rule.lags()) {
         @confirmed = Confirmed { sequence: @sequence, rule, shape, spare_count: @spare_count }
         return

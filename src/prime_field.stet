@@ -7,38 +7,39 @@ pub type Residue = u64
 
 type Odd61 = u64 where 1 << 60 < it < 1 << 61
 
+// The numbers below a prime, which the search works with in place of exact ones.
 // `reciprocal` is 2^123 / prime, which lets a product be reduced without dividing.
-pub type Modulus { pub readonly prime: Odd61, reciprocal: u64 }
+pub type PrimeField { pub readonly prime: Odd61, reciprocal: u64 }
   claim @reciprocal * @prime <= 1 << 123 < (@reciprocal + 1) * @prime
 
 // Each of these numbers is below the prime.
-pub spec fn Modulus.bounds(self, values: [Residue]) -> Bool {
+pub spec fn PrimeField.bounds(self, values: [Residue]) -> Bool {
   every value in values { value < @prime }
 }
 
-pub spec fn Modulus.bounds_each(self, vectors: [List<Residue>]) -> Bool {
+pub spec fn PrimeField.bounds_each(self, vectors: [List<Residue>]) -> Bool {
   every vector in vectors { @bounds(vector) }
 }
 
-fn Modulus.new(prime: Odd61) -> Modulus {
-  Modulus { prime, reciprocal: u64(1 << 59).div_wide(0, prime).0 }
+fn PrimeField.new(prime: Odd61) -> PrimeField {
+  PrimeField { prime, reciprocal: u64(1 << 59).div_wide(0, prime).0 }
 }
 
 // Each of some 10^16 primes is equally likely.
-pub fn Modulus.draw(edit rng: Rng) -> Modulus {
+pub fn PrimeField.draw(edit rng: Rng) -> PrimeField {
   loop {
-    candidate = Modulus((rng.next() >> 3) | (1 << 60) | 1)
+    candidate = PrimeField((rng.next() >> 3) | (1 << 60) | 1)
     if candidate.is_prime() { return candidate }
   }
 }
 
 // The Miller-Rabin test, which no composite below 2^64 passes for all of these bases.
-fn Modulus.is_prime(self) -> Bool {
+fn PrimeField.is_prime(self) -> Bool {
   bases: [Residue; 12] = [2, 3, 5, 7, 11, 13, 17, 19, 23, 29, 31, 37]
   bases.all(base => @prime % base != 0) and bases.all(base => @passes_for(base))
 }
 
-fn Modulus.passes_for(self, base: Residue) -> Bool {
+fn PrimeField.passes_for(self, base: Residue) -> Bool {
   proved require base < @prime
 
   twos = (@prime - 1).trailing_zeros()
@@ -52,14 +53,14 @@ fn Modulus.passes_for(self, base: Residue) -> Bool {
   false
 }
 
-pub fn Modulus.add(self, a: Residue, b: Residue) -> Residue {
+pub fn PrimeField.add(self, a: Residue, b: Residue) -> Residue {
   proved require a < @prime, b < @prime
   claim result < @prime
 
   @fold(a +% b)
 }
 
-pub fn Modulus.subtract(self, a: Residue, b: Residue) -> Residue {
+pub fn PrimeField.subtract(self, a: Residue, b: Residue) -> Residue {
   proved require a < @prime, b < @prime
   claim result < @prime
 
@@ -67,7 +68,7 @@ pub fn Modulus.subtract(self, a: Residue, b: Residue) -> Residue {
 }
 
 // This is Barrett's method. The quotient is at most one too low, so the remainder fits in a u64.
-pub inline fn Modulus.multiply(self, a: Residue, b: Residue) -> Residue {
+pub inline fn PrimeField.multiply(self, a: Residue, b: Residue) -> Residue {
   proved require a < @prime, b < @prime
   claim result < @prime
 
@@ -91,7 +92,7 @@ proof fn barrett_is_close(product: Int, prime: Int, reciprocal: Int, top: Int, q
 }
 
 // Reduces a number that's below twice the prime. Where the difference wraps, it's the larger one.
-fn Modulus.fold(self, number: u64) -> Residue {
+fn PrimeField.fold(self, number: u64) -> Residue {
   proved require number < 2 * @prime
   claim result < @prime
 
@@ -99,7 +100,7 @@ fn Modulus.fold(self, number: u64) -> Residue {
 }
 
 // By Fermat's little theorem, this is `value` to the power `prime - 2`.
-pub fn Modulus.inverse(self, value: Residue) -> Residue {
+pub fn PrimeField.inverse(self, value: Residue) -> Residue {
   require value != 0
   proved require value < @prime
   claim result < @prime
@@ -107,7 +108,7 @@ pub fn Modulus.inverse(self, value: Residue) -> Residue {
   if value == 1 { 1 } else { @power(value, @prime - 2) }
 }
 
-pub fn Modulus.power(self, base: Residue, exponent: u64) -> Residue {
+pub fn PrimeField.power(self, base: Residue, exponent: u64) -> Residue {
   proved require base < @prime
   claim result < @prime
 
@@ -121,13 +122,13 @@ pub fn Modulus.power(self, base: Residue, exponent: u64) -> Residue {
   product
 }
 
-pub fn Modulus.of_int(self, number: Int) -> Residue {
+pub fn PrimeField.of_int(self, number: Int) -> Residue {
   claim result < @prime
 
   u64(number.floor_mod(Int(@prime)))
 }
 
-pub fn Modulus.of_integer(self, number: Integer) -> Residue {
+pub fn PrimeField.of_integer(self, number: Integer) -> Residue {
   claim result < @prime
 
   var rest: Residue = 0
@@ -136,7 +137,7 @@ pub fn Modulus.of_integer(self, number: Integer) -> Residue {
 }
 
 // A polynomial's value at n. Its constant comes first.
-pub fn Modulus.evaluate(self, coefficients: [Residue], n: Residue) -> Residue {
+pub fn PrimeField.evaluate(self, coefficients: [Residue], n: Residue) -> Residue {
   proved require @bounds(coefficients), n < @prime
   claim result < @prime
 
@@ -152,7 +153,7 @@ pub fn unit_vector(size: Size, at: Size) -> List<Residue> {
 }
 
 // It adds up the two halves of each product, and reduces just once.
-pub fn Modulus.dot(self, a: [Residue], b: [Residue]) -> Residue {
+pub fn PrimeField.dot(self, a: [Residue], b: [Residue]) -> Residue {
   require a.size == b.size
   claim result < @prime
 
@@ -168,7 +169,12 @@ pub fn Modulus.dot(self, a: [Residue], b: [Residue]) -> Residue {
 
 // Most of a search's time is spent here. With one factor for all the products, Shoup's method finds
 // each quotient, or one less, by a single multiplication.
-pub fn Modulus.subtract_multiple(self, edit values: [Residue], others: [Residue], factor: Residue) {
+pub fn PrimeField.subtract_multiple(
+  self,
+  edit values: [Residue],
+  others: [Residue],
+  factor: Residue,
+) {
   require values.size == others.size
   proved require @bounds(values), factor < @prime
   claim @bounds(values)
