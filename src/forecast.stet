@@ -4,11 +4,11 @@ import ./congruence { Modulus }
 import ./fraction { Fraction, is_lowest }
 import ./leaper { Leaper }
 import ./polynomial { value_at }
-import ./reach { OutOfReach, Request, is_huge, max_distance }
+import ./out_of_reach { OutOfReach, Request, is_huge, max_distance }
 import ./recurrence { Recurrence, determines }
 import ./roots { first_root }
 import ./search { Answer }
-import ./shortcut { Shortcut }
+import ./easy_remainders { EasyRemainders }
 import ./trial { Confirmed }
 
 // The rule would divide by zero at this position, so it gives no term there or after.
@@ -40,13 +40,13 @@ pub spec fn reaches(found: Confirmed, position: Int, term: Fraction) -> Bool {
   }
 }
 
-// The rule divides by zero at `stop`, which lies between the given terms and `position`, and in the
-// same strand.
+// The rule divides by zero at `stop`, which lies between the given terms and `position`, and both
+// are positions of its sequence.
 pub spec fn is_blocked(found: Confirmed, position: Int, stop: Int) -> Bool {
   value_at(found.rule.lead.coefficients, stop) == 0
     and position_of(found, found.sequence.terms.size) <= stop <= position
-    and is_in_strand(found, stop)
-    and is_in_strand(found, position)
+    and is_in_sequence(found, stop)
+    and is_in_sequence(found, position)
 }
 
 // The denominator of the term at this position shares a factor with the modulus.
@@ -57,11 +57,12 @@ pub spec fn has_no_remainder(found: Confirmed, position: Int, modulus: Modulus) 
   }
 }
 
-pub spec fn is_in_strand(found: Confirmed, position: Int) -> Bool {
+// A whole sequence has every position, and a strand has every other one.
+pub spec fn is_in_sequence(found: Confirmed, position: Int) -> Bool {
   found.sequence.step == 1 or (position - found.sequence.first) % 2 == 0
 }
 
-// Each position is in just one of the answer's strands.
+// Each position is in just one of the answer's sequences.
 pub spec fn covers_every_position(answer: Answer) -> Bool {
   match answer {
     :single(found) => found.sequence.step == 1
@@ -71,11 +72,11 @@ pub spec fn covers_every_position(answer: Answer) -> Bool {
   }
 }
 
-// The rule of the strand that the position is in.
+// The rule of the sequence that the position is in.
 pub spec fn rule_for(answer: Answer, position: Int) -> Confirmed {
   match answer {
     :single(found) => found
-    :woven(first, second) => if is_in_strand(first, position) { first } else { second }
+    :woven(first, second) => if is_in_sequence(first, position) { first } else { second }
   }
 }
 
@@ -141,7 +142,7 @@ fn Runner.advance(edit self) {
 }
 
 fn Runner.term_at(edit self, position: Int, request: Request) -> Fraction {
-  proved require is_in_strand(@found, position)
+  proved require is_in_sequence(@found, position)
   claim @found == old @found
   claim if succeeds { reaches(@found, position, result) }
   claim if fails Undetermined { position: stop } { is_blocked(@found, position, stop) }
@@ -162,50 +163,50 @@ fn Runner.term_at(edit self, position: Int, request: Request) -> Fraction {
   @recent[@found.rule.order()]
 }
 
-// One rule's later terms.
-type Strand {
+// One rule's later terms, for a whole sequence or for one strand of a woven pair.
+type Predictor {
   runner: Runner,
   last_given: Int,
   // The first position after that, and up to `searched_to`, where the rule divides by zero.
   pole: Int? = none,
   searched_to: Int,
   leaper: Leaper?,
-  // It's dropped once it meets a factor of the modulus.
-  shortcut: Shortcut?,
+  // They're dropped once they meet a factor of the modulus.
+  easy_remainders: EasyRemainders?,
 }
   claim (@leaper is not none) == @runner.found.rule.is_constant()
   claim @last_given == position_of(@runner.found, @runner.found.sequence.terms.size - 1)
   claim @searched_to >= @last_given
-  claim is_in_strand(@runner.found, @searched_to) or @searched_to == Int.max_value()
+  claim is_in_sequence(@runner.found, @searched_to) or @searched_to == Int.max_value()
   claim if @pole is some(stop) { is_blocked(@runner.found, stop, stop) }
 
-fn Strand.new(found: Confirmed, modulus: Modulus?) -> Strand {
+fn Predictor.new(found: Confirmed, modulus: Modulus?) -> Predictor {
   proved require 1 <= found.sequence.step <= 2
   claim result.runner.found == found
 
   last_given = found.sequence.position(found.sequence.terms.size - 1)
   leaper: Leaper? = if found.rule.is_constant() { Leaper(found) } else { none }
-  shortcut = modulus.map(given => Shortcut(found, given))
-  Strand { runner: Runner(found), last_given, searched_to: last_given, leaper, shortcut }
+  easy_remainders = modulus.map(given => EasyRemainders(found, given))
+  Predictor { runner: Runner(found), last_given, searched_to: last_given, leaper, easy_remainders }
 }
 
 // The distance may not fit in an Int, since the given terms' positions can be negative.
-fn Strand.distance_to(self, position: Int) -> i128 { i128(position) - @last_given }
+fn Predictor.distance_to(self, position: Int) -> i128 { i128(position) - @last_given }
 
-fn Strand.has(self, position: Int) -> Bool {
-  claim result == is_in_strand(@runner.found, position)
+fn Predictor.has(self, position: Int) -> Bool {
+  claim result == is_in_sequence(@runner.found, position)
 
   @distance_to(position) % @runner.found.sequence.step == 0
 }
 
-// How many of the strand's terms come after the given ones, up to this position.
-fn Strand.count_to(self, position: Int) -> u64 {
+// How many of the sequence's terms come after the given ones, up to this position.
+fn Predictor.count_to(self, position: Int) -> u64 {
   u64(@distance_to(position) / @runner.found.sequence.step)
 }
 
 // Fails for what can be told without working out any term.
-fn Strand.check_reach(edit self, position: Int, request: Request) {
-  proved require is_in_strand(@runner.found, position)
+fn Predictor.check_position(edit self, position: Int, request: Request) {
+  proved require is_in_sequence(@runner.found, position)
   claim @runner.found == old @runner.found
   claim if fails Undetermined { position: stop } { is_blocked(@runner.found, position, stop) }
   claim if fails OutOfReach(_) { request == :at }
@@ -222,8 +223,8 @@ fn Strand.check_reach(edit self, position: Int, request: Request) {
   if request is :at and is_too_far { fail OutOfReach {} }
 }
 
-fn Strand.term_at(edit self, position: Int, request: Request) -> Fraction {
-  proved require is_in_strand(@runner.found, position)
+fn Predictor.term_at(edit self, position: Int, request: Request) -> Fraction {
+  proved require is_in_sequence(@runner.found, position)
   claim @runner.found == old @runner.found
   claim if succeeds and is_stepped(@runner.found, position, request) {
     reaches(@runner.found, position, result)
@@ -232,15 +233,20 @@ fn Strand.term_at(edit self, position: Int, request: Request) -> Fraction {
   claim if fails Undetermined { position: stop } { is_blocked(@runner.found, position, stop) }
   claim if fails OutOfReach(_) { request == :at }
 
-  @check_reach(position, request)
+  @check_position(position, request)
   is_far = request is :at and @distance_to(position) > near_distance(@runner.found.rule)
   count = @count_to(position)
   if is_far and edit @leaper is some(leaper) { return leaper.term_after(count) }
   @runner.term_at(position, request)
 }
 
-fn Strand.remainder_at(edit self, position: Int, request: Request, modulus: Modulus) -> Integer? {
-  proved require is_in_strand(@runner.found, position)
+fn Predictor.remainder_at(
+  edit self,
+  position: Int,
+  request: Request,
+  modulus: Modulus,
+) -> Integer? {
+  proved require is_in_sequence(@runner.found, position)
   claim @runner.found == old @runner.found
   claim if fails Undetermined { position: stop } { is_blocked(@runner.found, position, stop) }
   claim if fails OutOfReach(_) { request == :at }
@@ -248,13 +254,13 @@ fn Strand.remainder_at(edit self, position: Int, request: Request, modulus: Modu
     has_no_remainder(@runner.found, position, modulus)
   }
 
-  @check_reach(position, request)
+  @check_position(position, request)
   count = @count_to(position)
-  if edit @shortcut is some(shortcut) and shortcut.remainder_after(count) is some(remainder) {
+  if edit @easy_remainders is some(easy) and easy.remainder_after(count) is some(remainder) {
     return remainder
   }
 
-  @shortcut = none
+  @easy_remainders = none
   term = @term_at(position, request)
   modulus.divide(term.numerator, term.denominator)
 }
@@ -262,14 +268,14 @@ fn Strand.remainder_at(edit self, position: Int, request: Request, modulus: Modu
 pub type Forecast {
   pub readonly answer: ProofOnly<Answer>,
   pub readonly modulus: Modulus?,
-  first: Strand,
-  second: Strand?,
+  first: Predictor,
+  second: Predictor?,
 }
   claim covers_every_position(@answer)
   claim match @answer {
     :single(found) => @first.runner.found == found and @second is none
     :woven(first, second) =>
-      @first.runner.found == first and @second is some(strand) and strand.runner.found == second
+      @first.runner.found == first and @second is some(other) and other.runner.found == second
   }
 
 pub fn Forecast.new(answer: Answer, modulus: Modulus? = none) -> Forecast {
@@ -280,14 +286,14 @@ pub fn Forecast.new(answer: Answer, modulus: Modulus? = none) -> Forecast {
     :single(found) => Forecast {
       answer: proof_only(answer),
       modulus,
-      first: Strand(found, modulus),
+      first: Predictor(found, modulus),
       second: none,
     }
     :woven(first, second) => Forecast {
       answer: proof_only(answer),
       modulus,
-      first: Strand(first, modulus),
-      second: Strand(second, modulus),
+      first: Predictor(first, modulus),
+      second: Predictor(second, modulus),
     }
   }
 }

@@ -7,7 +7,7 @@ import big { Integer }
 import ./congruence { Modulus }
 import ./fit { dot }
 import ./fraction { Fraction }
-import ./reach { OutOfReach }
+import ./out_of_reach { OutOfReach }
 import ./recurrence { Recurrence }
 import ./scaled { Scaled }
 import ./trial { Confirmed }

@@ -2,7 +2,7 @@
 // exact numbers would build huge ones, even on the way to a rule whose own are small.
 import ./fit { Fit, Shape, Vector, dot, equation, has_shape, to_recurrence }
 import ./reduced { Reductions }
-import ./remainders { Remainders }
+import ./reconstruction { Reconstruction }
 import ./sequence { Sequence }
 import ./sketch { sketch }
 
@@ -15,7 +15,7 @@ pub fn long_fit(sequence: Sequence, shape: Shape) -> Fit {
   first = reductions.next()
   outline = sketch(first, shape)
   holds_from = outline.holds_from
-  var known = outline.rules.map(_ => Remainders(shape.size()))
+  var known = outline.rules.map(_ => Reconstruction(shape.size()))
   for index, rule in outline.rules { known[index].add(rule.coefficients, first.field) }
   var prime_count = 1
   loop {
@@ -37,13 +37,13 @@ pub fn long_fit(sequence: Sequence, shape: Shape) -> Fit {
 
 // Returns none unless every guess meets each equation from the index `holds_from` on, exactly.
 fn checked_guesses(
-  known: [Remainders],
+  known: [Reconstruction],
   sequence: Sequence,
   shape: Shape,
   holds_from: Size,
 ) -> List<Vector>? {
   var solutions = List<Vector>()
-  for remainders in known { solutions.push(try remainders.guess()) }
+  for each in known { solutions.push(try each.guess()) }
   for index in holds_from..sequence.terms.size {
     factors = equation(sequence, shape, index)
     if solutions.any(solution => not dot(solution, factors).is_zero()) { return none }

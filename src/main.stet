@@ -10,7 +10,7 @@ import ./forecast {
 import ./fraction { Fraction }
 import ./hindcast { Earlier, earlier_terms }
 import ./input
-import ./reach { OutOfReach, Request }
+import ./out_of_reach { OutOfReach, Request }
 import ./report
 import ./search { Answer }
 import ./sequence { Sequence }

@@ -2,7 +2,7 @@
 import big { Integer }
 import ./congruence { Modulus }
 import ./fraction { Fraction, divide_exactly, gcd }
-import ./reach
+import ./out_of_reach
 
 pub data Scaled { numerators: List<Integer>, denominator: Integer }
 
@@ -42,5 +42,6 @@ pub fn Scaled.shrink(edit self, modulus: Modulus) {
 }
 
 pub fn Scaled.is_huge(self) -> Bool {
-  reach.is_huge(@denominator) or @numerators.any(numerator => reach.is_huge(numerator))
+  out_of_reach.is_huge(@denominator)
+    or @numerators.any(numerator => out_of_reach.is_huge(numerator))
 }

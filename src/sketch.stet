@@ -62,7 +62,7 @@ pub fn Sketches.is_like(self, other: Sketches) -> Bool {
 // A solution that also stands for its multiples by powers of n, as far as the shape has room for
 // them. Its constants come first, one for each term in the equation, then its coefficients of n,
 // and so on up to its own degree. So one of low degree is short, and quick to work with.
-type Generator = List<Residue>
+type Solution = List<Residue>
 
 // Takes the equations just as `fit` does, and finds the same rules, unless the prime happens to
 // divide one of its determinants.
@@ -71,7 +71,7 @@ pub fn sketch(sequence: Reduced, shape: Shape) -> Sketches {
 
   field = sequence.field
   var solutions = List.filled_by(shape.order + 1, lag => unit_vector(shape.order + 1, lag))
-  var borne_out = List<Generator>(), borne_out_at = 0, is_adjusted = true
+  var borne_out = List<Solution>(), borne_out_at = 0, is_adjusted = true
   var holds_from = sequence.terms.size
   for index in reverse shape.order..sequence.terms.size {
     factors = factors_by_power(sequence, shape, index)
@@ -104,7 +104,7 @@ pub fn sketch(sequence: Reduced, shape: Shape) -> Sketches {
   Sketches { holds_from, rules }
 }
 
-// What each of a generator's coefficients is multiplied by at this index.
+// What each of a solution's coefficients is multiplied by at this index.
 fn factors_by_power(sequence: Reduced, shape: Shape, index: Int) -> List<Residue> {
   claim sequence.field.bounds(result)
 
@@ -120,7 +120,7 @@ fn factors_by_power(sequence: Reduced, shape: Shape, index: Int) -> List<Residue
 // `errors`. One of lowest degree cancels the errors of the others, and then its own by a factor of
 // n - position, if there's room for that.
 fn narrow(
-  edit solutions: List<Generator>,
+  edit solutions: List<Solution>,
   take errors: List<Residue>,
   position: Residue,
   shape: Shape,
@@ -148,16 +148,16 @@ fn narrow(
   }
 }
 
-// The generator times each power of n that there's room for, laid out as in a `Sketch`.
-fn multiples(generator: Generator, shape: Shape) -> List<List<Residue>> {
+// The solution times each power of n that there's room for, laid out as in a `Sketch`.
+fn multiples(solution: Solution, shape: Shape) -> List<List<Residue>> {
   claim every field: PrimeField {
-    if field.bounds(generator) { field.bounds_each(result) }
+    if field.bounds(solution) { field.bounds_each(result) }
   }
 
   lags = shape.order + 1
-  List.filled_by((shape.size() - generator.size) / lags + 1, power => {
+  List.filled_by((shape.size() - solution.size) / lags + 1, power => {
     var vector = List.filled(shape.size(), Residue(0))
-    for at, value in generator {
+    for at, value in solution {
       vector[at % lags * (shape.degree + 1) + at / lags + power] = value
     }
 
@@ -168,7 +168,7 @@ fn multiples(generator: Generator, shape: Shape) -> List<List<Residue>> {
 // The one basis of these solutions in which each vector ends in a 1, at a place where the others
 // are zero. Those that end soonest come first. Being unique, it stands for the same rules under
 // every prime.
-fn echelon_basis(solutions: [Generator], shape: Shape, field: PrimeField) -> List<List<Residue>> {
+fn echelon_basis(solutions: [Solution], shape: Shape, field: PrimeField) -> List<List<Residue>> {
   proved require field.bounds_each(solutions)
   claim field.bounds_each(result)
 

@@ -52,8 +52,8 @@ const steps_between_checks = 4096
 
 pub type Walker<T> {
   modulus: Modulus,
-  // The modulus again, as a T.
-  size: T,
+  // The same number as a T, which is what each step works with.
+  working_modulus: T,
   // Each polynomial's highest coefficient comes first, and so does the oldest term's multiplier.
   lead: List<T>,
   multipliers: List<List<T>>,
@@ -68,12 +68,16 @@ pub type Walker<T> {
 }
 
 // The rule has to reach back at least one term.
-pub fn Walker.new<T: Congruent>(found: Confirmed, modulus: Modulus, size: T) -> Walker<T> {
+pub fn Walker.new<T: Congruent>(
+  found: Confirmed,
+  modulus: Modulus,
+  working_modulus: T,
+) -> Walker<T> {
   sequence = found.sequence
   recent = Scaled.of(sequence.terms.last_items(found.rule.order()))
   Walker {
     modulus,
-    size,
+    working_modulus,
     lead: highest_first<T>(found.rule.lead, modulus),
     multipliers: found.rule.multipliers.reversed().map(each => highest_first<T>(each, modulus)),
     step: T.of_integer(Integer.from_int(sequence.step), modulus),
@@ -103,22 +107,25 @@ pub fn Walker.remainder_after<T: Congruent>(edit self, count: u64) -> Integer? {
 
 fn Walker.advance<T: Congruent>(edit self) {
   @count += 1
-  @position = @position.multiply_add(@one, @step, @size)
+  @position = @position.multiply_add(@one, @step, @working_modulus)
   lead = @evaluate(@lead)
   var sum = copy @zero
   for at, multiplier in @multipliers {
-    sum = @evaluate(multiplier).multiply_add(@numerators[at], sum, @size)
+    sum = @evaluate(multiplier).multiply_add(@numerators[at], sum, @working_modulus)
     if at > 0 {
-      @numerators[at - 1] = @numerators[at].multiply_add(lead, @zero, @size)
+      @numerators[at - 1] = @numerators[at].multiply_add(lead, @zero, @working_modulus)
     }
   }
 
   @numerators[@numerators.size - 1] = sum
-  @denominator = @denominator.multiply_add(lead, @zero, @size)
+  @denominator = @denominator.multiply_add(lead, @zero, @working_modulus)
 }
 
 fn Walker.evaluate<T: Congruent>(self, coefficients: [T]) -> T {
   var total = copy coefficients[0]
-  for coefficient in coefficients[1..] { total = total.multiply_add(@position, coefficient, @size) }
+  for coefficient in coefficients[1..] {
+    total = total.multiply_add(@position, coefficient, @working_modulus)
+  }
+
   total
 }

@@ -4,14 +4,14 @@ import ./fit { Vector, lowest_terms }
 import ./prime_field { PrimeField, Residue }
 
 // Each value is known modulo `product`, which is that of the primes so far.
-pub type Remainders { product: Integer, values: List<Integer> }
+pub type Reconstruction { product: Integer, values: List<Integer> }
 
-pub fn Remainders.new(count: Size) -> Remainders {
-  Remainders { product: Integer.from_int(1), values: List.filled(count, Integer.from_int(0)) }
+pub fn Reconstruction.new(count: Size) -> Reconstruction {
+  Reconstruction { product: Integer.from_int(1), values: List.filled(count, Integer.from_int(0)) }
 }
 
 // This is the Chinese remainder theorem. A prime that has been added before adds nothing.
-pub fn Remainders.add(edit self, residues: [Residue], field: PrimeField) {
+pub fn Reconstruction.add(edit self, residues: [Residue], field: PrimeField) {
   require residues.size == @values.size
   proved require field.bounds(residues)
 
@@ -28,7 +28,7 @@ pub fn Remainders.add(edit self, residues: [Residue], field: PrimeField) {
 
 // Guesses whole numbers with no common factor that are in the same ratios as the fractions, one of
 // which has to be 1. It's right once `product` is over twice the square of each of those numbers.
-pub fn Remainders.guess(self) -> Vector? {
+pub fn Reconstruction.guess(self) -> Vector? {
   limit = @product.magnitude.shr(1).sqrt().to_integer()
   var scale = Integer.from_int(1)
   for value in @values {
@@ -39,7 +39,7 @@ pub fn Remainders.guess(self) -> Vector? {
   lowest_terms(@values.map(value => @nearest_zero(value.mul(scale))))
 }
 
-fn Remainders.nearest_zero(self, number: Integer) -> Integer {
+fn Reconstruction.nearest_zero(self, number: Integer) -> Integer {
   rest = divide(number, @product).remainder
   if rest.shl(1).compare(@product) > 0 { rest.sub(@product) } else { rest }
 }
