@@ -4,41 +4,14 @@
 The largest cases have closed forms.
 """
 import collections
-import math
-import os
 import random
 import re
-import subprocess
-import sys
 from fractions import Fraction
 
-if hasattr(sys, "set_int_max_str_digits"):
-    sys.set_int_max_str_digits(0)
+from model import BEHIND_OPENING, Stop, gives_all, line
+from program import run, seeds, term_lines
 
 RULE = re.compile(r"Rule: (.*) = (.*) for (?:n|even n|odd n) >= ")
-
-# In place of a term, this says where the rule divides by zero. None says that the opening broke it.
-Stop = collections.namedtuple("Stop", "n")
-
-
-def run(terms, options):
-    command = [os.environ["PROGRAM"], *options]
-    given = " ".join(map(str, terms))
-    done = subprocess.run(command, input=given, capture_output=True, text=True, timeout=30)
-    return done.returncode, done.stdout.splitlines()
-
-
-def line(n, term, modulus):
-    if term is None:
-        return f"a({n}) isn't predicted: the irregular opening breaks the rule"
-    if isinstance(term, Stop):
-        return f"a({n}) isn't predicted: the rule divides by zero at n = {term.n}"
-    if modulus is None:
-        return f"a({n}) = {term}"
-    if math.gcd(term.denominator, modulus) > 1:
-        return f"a({n}) has no remainder modulo {modulus}"
-    remainder = term.numerator * pow(term.denominator, -1, modulus) % modulus
-    return f"a({n}) = {remainder} (mod {modulus})"
 
 
 def plant(rng, positions):
@@ -72,7 +45,7 @@ def run_back(rule, given, wanted):
         return eval(text, {"n": n, "a": terms.__getitem__})
 
     if any(imbalance(n, given) for n in given if n - depth in given):
-        return dict.fromkeys(wanted)
+        return dict.fromkeys(wanted, BEHIND_OPENING)
     terms = dict(given)
     for position in wanted:
         n = position + depth
@@ -98,8 +71,7 @@ def check_planted(seed):
 
     terms = [given[n] for n in range(first, end)]
     options = [f"--first={first}", "--next=2", f"--at={end + 9}"]
-    options += [f"--mod={modulus}"] if modulus else []
-    code, plain = run(terms, options)
+    code, plain = run(terms, *options, modulus=modulus)
     rules = RULE.findall("\n".join(plain))
     earlier = {}
     for offset, rule in enumerate(rules):
@@ -108,17 +80,14 @@ def check_planted(seed):
         earlier |= run_back(rule, strand, wanted)
 
     lines = [line(n, earlier[n], modulus) for n in sorted(earlier)]
-    is_complete = all(") = " in each for each in lines)
-    expected = (code if is_complete else 4, plain[:-3] + lines + plain[-3:])
-    assert run(terms, [*options, f"--back={count}"]) == expected, f"seed {seed}"
+    expected = (code if gives_all(lines) else 4, plain[:-3] + lines + plain[-3:])
+    assert run(terms, *options, f"--back={count}", modulus=modulus) == expected, f"seed {seed}"
     return {re.sub(r"[-\d/]+", "", each) for each in lines}
 
 
 def check_a_thousand(term, given_count, modulus=None):
-    options = ["--back=1000"] + ([f"--mod={modulus}"] if modulus else [])
-    code, lines = run(map(term, range(given_count)), options)
-    earlier = [each for each in lines if each.startswith("a(")]
-    assert (code, earlier) == (0, [line(n, term(n), modulus) for n in range(-1000, 0)])
+    code, lines = run(map(term, range(given_count)), "--back=1000", modulus=modulus)
+    assert (code, term_lines(lines)) == (0, [line(n, term(n), modulus) for n in range(-1000, 0)])
 
 
 def check_a_hundred_coefficients():
@@ -134,7 +103,7 @@ def check_a_hundred_coefficients():
 
 
 seen = collections.Counter()
-for seed in range(int(sys.argv[1]) if len(sys.argv) > 1 else 400):
+for seed in seeds(400):
     seen.update(check_planted(seed))
 assert len(seen) == 5, f"some kind of line was never drawn: {seen}"
 check_a_thousand(lambda n: sum(Fraction(root) ** n for root in range(-10, 10) if root), 60)

@@ -1,26 +1,11 @@
 #!/usr/bin/env python3
 """Runs long lists, huge terms and distant positions through the built program."""
 import math
-import os
 import random
-import subprocess
-import sys
 from fractions import Fraction
 
-if hasattr(sys, "set_int_max_str_digits"):
-    sys.set_int_max_str_digits(0)
-
-
-def run(terms, *options):
-    command = [os.environ["PROGRAM"], *options]
-    given = " ".join(map(str, terms))
-    done = subprocess.run(command, input=given, capture_output=True, text=True, timeout=30)
-    return done.returncode, done.stdout.splitlines()
-
-
-def catalan(n):
-    return math.comb(2 * n, n) // (n + 1)
-
+from model import catalan
+from program import run
 
 code, lines = run(map(catalan, range(2000)), "--at", "20000")
 assert code == 0 and lines[0] == "Rule: (n + 1)*a(n) = (4*n - 2)*a(n-1) for n >= 1", lines[0]

@@ -1,37 +1,23 @@
 #!/usr/bin/env python3
 """Runs long rules whose terms are long fractions. Each run has ten seconds."""
 import math
-import os
 import random
-import subprocess
-import sys
 from fractions import Fraction
 
-if hasattr(sys, "set_int_max_str_digits"):
-    sys.set_int_max_str_digits(0)
+from model import gives_all, line
+from program import run
 
 EASY = 1_000_000_007
 
 
-def line(n, term, modulus):
-    if modulus is None:
-        return f"a({n}) = {term}"
-    if math.gcd(term.denominator, modulus) > 1:
-        return f"a({n}) has no remainder modulo {modulus}"
-    return f"a({n}) = {term.numerator * pow(term.denominator, -1, modulus) % modulus} (mod {modulus})"
-
-
 def check(terms, count, order, options, positions, moduli=(None, EASY, 10)):
     """Gives the first `count` terms, and expects their rule and those at the positions."""
-    given = " ".join(map(str, terms[:count]))
     for modulus in moduli:
-        command = [os.environ["PROGRAM"], *options, *([f"--mod={modulus}"] if modulus else [])]
-        done = subprocess.run(command, input=given, capture_output=True, text=True, timeout=10)
-        lines = done.stdout.splitlines()
+        code, lines = run(terms[:count], *options, modulus=modulus, seconds=10)
         expected = [line(n, terms[n], modulus) for n in positions]
         assert lines[0].endswith(f"a(n-{order}) for n >= {order}"), (options, lines[0][-99:])
         assert lines[3:] == expected, (options, modulus)
-        assert done.returncode == (0 if all(") = " in each for each in expected) else 4)
+        assert code == (0 if gives_all(expected) else 4)
 
 
 def die(sides, count):

@@ -1,23 +1,14 @@
 #!/usr/bin/env python3
 """Runs lists of hundreds of terms that are costly to fit. Each has ten seconds."""
+import functools
 import hashlib
 import math
-import os
 import random
-import subprocess
-import sys
 
-if hasattr(sys, "set_int_max_str_digits"):
-    sys.set_int_max_str_digits(0)
+import program
 
+run = functools.partial(program.run, seconds=10)
 rng = random.Random(1)
-
-
-def run(terms):
-    given = " ".join(map(str, terms))
-    command = [os.environ["PROGRAM"]]
-    done = subprocess.run(command, input=given, capture_output=True, text=True, timeout=10)
-    return done.returncode, done.stdout.splitlines()
 
 
 def ways_to_make(count, parts):

@@ -4,18 +4,11 @@
 Each has to be answered in seconds. A long rule that's real still has to be found.
 """
 import math
-import os
 import random
-import subprocess
+
+from program import run
 
 rng = random.Random(1)
-
-
-def run(terms):
-    given = " ".join(map(str, terms))
-    command = [os.environ["PROGRAM"]]
-    done = subprocess.run(command, input=given, capture_output=True, text=True, timeout=30)
-    return done.returncode, done.stdout.splitlines()
 
 
 def draw(count):

@@ -1,11 +1,10 @@
 #!/usr/bin/env python3
 """Plants rules in sequences, and checks what the built program prints by Python's own arithmetic."""
-import os
 import random
 import re
-import subprocess
-import sys
 from fractions import Fraction
+
+from program import run, seeds
 
 LATER = 8
 RULE = re.compile(
@@ -73,12 +72,12 @@ def check(seed):
         truth |= terms
         size += strand_size
 
-    command = [os.environ["PROGRAM"], "--first", str(first), "--next", str(LATER)]
-    given = " ".join(str(truth[n]) for n in range(first, end))
-    run = subprocess.run(command, input=given, capture_output=True, text=True)
+    options = ["--first", str(first), "--next", str(LATER)]
+    given = [str(truth[n]) for n in range(first, end)]
+    code, lines = run(given, *options)
     try:
-        assert run.returncode == 0
-        rules = RULE.findall(run.stdout)
+        assert code == 0
+        rules = RULE.findall("\n".join(lines))
         replayed = {}
         for rule in rules:
             replayed |= replay(rule, end + LATER)
@@ -89,7 +88,7 @@ def check(seed):
         spare = [n for rule in rules for n in span(rule[6], len(rules))]
         assert sorted(spare) == list(range(end - count // 5, end))
 
-        predicted = values("\n".join(run.stdout.splitlines()[-LATER:]))
+        predicted = values("\n".join(lines[-LATER:]))
         assert predicted == {n: truth[n] for n in range(end, end + LATER)}
 
         sizes, degrees = zip(*map(printed_size, rules))
@@ -97,9 +96,9 @@ def check(seed):
         assert is_constant or degree > 0
         assert sum(sizes) <= size or (is_constant and degree > 0)
     except Exception:
-        print(f"seed {seed}: {command[1:]} {given}\n{run.stdout}{run.stderr}")
+        print(f"seed {seed}: {options} {' '.join(given)}", *lines, sep="\n")
         raise
 
 
-for seed in range(int(sys.argv[1]) if len(sys.argv) > 1 else 300):
+for seed in seeds(300):
     check(seed)

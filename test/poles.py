@@ -4,12 +4,12 @@
 The terms are worked out in Python. The printed start, later terms and exit code have to match.
 """
 import collections
-import os
 import random
 import re
-import subprocess
-import sys
 from fractions import Fraction
+
+from model import Stop, gives_all, line
+from program import run, seeds, term_lines
 
 LATER = 8
 DISTANT = 20
@@ -50,7 +50,7 @@ def check(seed):
     step, first = rng.randint(1, 2), rng.choice([0, 1, -7, -100, 1000])
     end = first + 24 * step + rng.randint(0, 1)
     asked = [*range(end, end + LATER), end + DISTANT, end + DISTANT + 1]
-    truth, starts, lines, places = {}, [], {}, []
+    truth, starts, expected, places = {}, [], {}, []
     for offset in range(step):
         positions = range(first + offset, asked[-1] + 1, step)
         given = range(first + offset, end, step)
@@ -62,27 +62,25 @@ def check(seed):
         is_too_late = 2 * len(range(start, end, step)) < len(given)
         places.append("too late" if is_too_late else "opening" if pole < end else "later")
         for n in positions[len(given) :]:
-            is_blocked = end <= pole <= n
-            stopped = f"a({n}) isn't predicted: the rule divides by zero at n = {pole}"
-            lines[n] = stopped if is_blocked else f"a({n}) = {terms[n]}"
+            expected[n] = line(n, Stop(pole) if end <= pole <= n else terms[n])
 
-    command = [os.environ["PROGRAM"], "--first", str(first), "--next", str(LATER)]
-    command += ["--at", str(asked[-1]), "--at", str(asked[-2])]
-    given = " ".join(str(truth[n]) for n in range(first, end))
-    run = subprocess.run(command, input=given, capture_output=True, text=True)
-    printed = [line for line in run.stdout.splitlines() if line.startswith("a(")]
+    options = ["--first", str(first), "--next", str(LATER)]
+    options += ["--at", str(asked[-1]), "--at", str(asked[-2])]
+    given = [str(truth[n]) for n in range(first, end)]
+    code, lines = run(given, *options)
+    printed = term_lines(lines)
     try:
         if "too late" in places:
-            assert (run.returncode, printed) == (1, [])
+            assert (code, printed) == (1, [])
         else:
-            assert [int(n) for n in re.findall(r"n >= (-?\d+)", run.stdout)] == starts
-            assert printed == [lines[n] for n in asked]
-            assert run.returncode == (4 if any("isn't" in line for line in printed) else 0)
+            assert [int(n) for n in re.findall(r"n >= (-?\d+)", "\n".join(lines))] == starts
+            assert printed == [expected[n] for n in asked]
+            assert code == (0 if gives_all(printed) else 4)
     except AssertionError:
-        print(f"seed {seed}, {places}, {starts}: {command[1:]} {given}\n{run.stdout}{run.stderr}")
+        print(f"seed {seed}, {places}, {starts}: {options} {' '.join(given)}", *lines, sep="\n")
         raise
     return tuple(places)
 
 
-seen = collections.Counter(map(check, range(int(sys.argv[1]) if len(sys.argv) > 1 else 300)))
+seen = collections.Counter(map(check, seeds(300)))
 assert len(seen) == 3 + 3 * 3, f"some mix of places was never drawn: {seen}"

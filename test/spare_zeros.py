@@ -4,21 +4,16 @@
 The search goes on after such a rule, among terms where many long rules fit by chance.
 """
 import math
-import os
-import subprocess
+
+from model import catalan
+from program import run
 
 SPARE_ZEROS = "A rule fitted the earlier terms, but the spare terms are zeros that can't test it."
 
 
 def check(terms):
-    given = " ".join(map(str, terms))
-    command = [os.environ["PROGRAM"], "--hold=3"]
-    done = subprocess.run(command, input=given, capture_output=True, text=True, timeout=10)
-    assert done.returncode == 1 and done.stdout.splitlines()[1] == SPARE_ZEROS, done.stdout[:999]
-
-
-def catalan(n):
-    return math.comb(2 * n, n) // (n + 1)
+    code, lines = run(terms, "--hold=3", seconds=10)
+    assert code == 1 and lines[1] == SPARE_ZEROS, str(lines)[:999]
 
 
 def motzkin(n):

@@ -5,11 +5,11 @@ It plants rules on both sides of every limit. Each has to be found exactly if no
 The limits are read from the printed lines alone.
 """
 import itertools
-import os
 import random
 import re
-import subprocess
 from collections import namedtuple
+
+from program import run
 
 Rule = namedtuple("Rule", "order degree opening")
 GEOMETRIC = Rule(order=1, degree=0, opening=0)
@@ -30,10 +30,10 @@ def plant(rule, positions):
     return dict(zip(positions, terms))
 
 
-def run(terms, options):
-    given = " ".join(str(terms[n]) for n in sorted(terms))
-    command = [os.environ["PROGRAM"], *options]
-    return subprocess.run(command, input=given, capture_output=True, text=True)
+def search(terms, options):
+    """Returns the exit code and the report, for terms that are given by position."""
+    code, lines = run((terms[n] for n in sorted(terms)), *options)
+    return code, "\n".join(lines)
 
 
 def is_named(report, rule, positions):
@@ -74,16 +74,16 @@ def rules_to_try(count, fitting_count):
 def check(count, first, hold):
     options = ["--first", str(first), "--hold", str(hold)]
     whole = range(first, first + count)
-    report = run({n: draw() for n in whole}, options).stdout
+    _, report = search({n: draw() for n in whole}, options)
     for strands in [[whole], [whole[::2], whole[1::2]], [whole[1::2], whole[::2]]]:
         fitted = [n for n in strands[0] if n < whole.stop - hold]
         for rule in rules_to_try(len(strands[0]), len(fitted)):
             planted = list(zip([rule, GEOMETRIC], strands))
             terms = {n: term for each in planted for n, term in plant(*each).items()}
-            done = run(terms, options)
+            code, printed = search(terms, options)
             expected = 1 if any(is_named(report, *each) for each in planted) else 0
-            assert done.returncode == expected, f"{count} terms, {options}, {planted}\n{done.stdout}"
-            assert expected == 0 or done.stdout == report, done.stdout
+            assert code == expected, f"{count} terms, {options}, {planted}\n{printed}"
+            assert expected == 0 or printed == report, printed
 
 
 for count in range(6, 20):

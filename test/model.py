@@ -1,0 +1,30 @@
+"""Works out in Python what the program should print. It takes nothing from the program's code."""
+import collections
+import math
+
+# Each of these stands in place of a term. A Stop says where the rule divides by zero.
+Stop = collections.namedtuple("Stop", "n")
+BEHIND_OPENING = "the irregular opening breaks the rule"
+OUT_OF_REACH = "it's out of reach"
+
+
+def line(n, term, modulus=None):
+    if isinstance(term, str):
+        return f"a({n}) isn't predicted: {term}"
+    if isinstance(term, Stop):
+        return f"a({n}) isn't predicted: the rule divides by zero at n = {term.n}"
+    if modulus is None:
+        return f"a({n}) = {term}"
+    if math.gcd(term.denominator, modulus) > 1:
+        return f"a({n}) has no remainder modulo {modulus}"
+    remainder = term.numerator * pow(term.denominator, -1, modulus) % modulus
+    return f"a({n}) = {remainder} (mod {modulus})"
+
+
+def gives_all(lines):
+    """True if each of these lines gives its term or its remainder."""
+    return all(") = " in each for each in lines)
+
+
+def catalan(n):
+    return math.comb(2 * n, n) // (n + 1)
