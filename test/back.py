@@ -8,7 +8,7 @@ import random
 import re
 from fractions import Fraction
 
-from model import BEHIND_OPENING, Stop, gives_all, line
+from model import BEHIND_OPENING, Stop, carry_on, gives_all, line
 from program import run, seeds, term_lines
 
 RULE = re.compile(r"Rule: (.*) = (.*) for (?:n|even n|odd n) >= ")
@@ -20,19 +20,15 @@ def plant(rng, positions):
 
     def multiplier(choices):
         scale, root = rng.choice(choices), positions[0] + rng.randint(-6, 4)
-        return lambda n: scale * (n - root) ** degree
+        return [-scale * root, scale] if degree else [scale]
+
+    def term():
+        return Fraction(rng.randint(-3, 3), rng.choice([1, 1, 2]))
 
     lead = multiplier([1, 1, 2, 3])
     multipliers = [multiplier([-2, -1, 0, 0, 1, 3]) for _ in range(order)]
     start = order + rng.choice([0, 0, 0, 0, 1, 2])
-    terms = []
-    for n in positions:
-        if len(terms) < start or lead(n) == 0:
-            terms.append(Fraction(rng.randint(-3, 3), rng.choice([1, 1, 2])))
-        else:
-            right = sum(m(n) * term for m, term in zip(multipliers, reversed(terms)))
-            terms.append(Fraction(right, lead(n)))
-    return dict(zip(positions, terms))
+    return carry_on([term() for _ in range(start)], positions, multipliers, lead, at_pole=term)
 
 
 def run_back(rule, given, wanted):
@@ -93,9 +89,8 @@ def check_a_thousand(term, given_count, modulus=None):
 def check_a_hundred_coefficients():
     rng = random.Random(1)
     multipliers = [rng.randint(1, 9) for _ in range(98)] + [7]
-    terms = {n: Fraction(rng.randint(-9, 9)) for n in range(99)}
-    for n in range(99, 260):
-        terms[n] = sum(m * terms[n - 1 - back] for back, m in enumerate(multipliers))
+    first_terms = [Fraction(rng.randint(-9, 9)) for _ in range(99)]
+    terms = carry_on(first_terms, range(260), [[m] for m in multipliers])
     for n in range(98, 98 - 1000, -1):
         rest = sum(m * terms[n - 1 - back] for back, m in enumerate(multipliers[:-1]))
         terms[n - 99] = (terms[n] - rest) / 7

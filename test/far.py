@@ -8,7 +8,7 @@ import math
 import random
 from fractions import Fraction
 
-from model import OUT_OF_REACH, Stop, gives_all, line
+from model import OUT_OF_REACH, carry_on, gives_all, line
 from program import run, seeds, term_lines
 
 LAST = 2**63 - 1
@@ -32,13 +32,7 @@ def plant(rng, positions, given_count):
     # These are large enough that no multiplier shares the lead's root.
     multipliers = [(rng.randint(5, 30), degree * rng.choice([31, -37])) for _ in range(order)]
     terms = [Fraction(rng.randint(1, 99), rng.choice([1, 1, 1, 2, 5])) for _ in range(order)]
-    for n in positions[order:]:
-        if lead[0] + lead[1] * n == 0:
-            terms += [Stop(n)] * (len(positions) - len(terms))
-            break
-        right = sum((m[0] + m[1] * n) * terms[-1 - back] for back, m in enumerate(multipliers))
-        terms.append(right / (lead[0] + lead[1] * n))
-    return dict(zip(positions, terms))
+    return carry_on(terms, positions, multipliers, lead)
 
 
 def check_planted(seed):

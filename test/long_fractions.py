@@ -4,7 +4,7 @@ import math
 import random
 from fractions import Fraction
 
-from model import gives_all, line
+from model import gives_all, line, value_at
 from program import run
 
 EASY = 1_000_000_007
@@ -36,16 +36,19 @@ def powers(bases, count):
 
 
 def plant(rng, order, degree, count):
-    """Terms of a drawn rule that divides at every step, and has no zero among its coefficients."""
+    """Terms of a drawn rule that divides at every step, and has no zero among its coefficients.
+
+    They're kept over one denominator, since `carry_on` is too slow with such long fractions.
+    """
     draw = lambda: [rng.randint(1, 99) for _ in range(degree + 1)]
     lead, multipliers = [101, 7][: degree + 1], [draw() for _ in range(order)]
     terms = [Fraction(rng.randint(1, 99), rng.randint(1, 99)) for _ in range(order)]
     scale = math.lcm(*(term.denominator for term in terms))
     tops = [int(term * scale) for term in terms]
     for n in range(order, count):
-        at = lambda polynomial: sum(c * n**power for power, c in enumerate(polynomial))
-        top = sum(at(m) * each for m, each in zip(multipliers, reversed(tops)))
-        tops, scale = [*(each * at(lead) for each in tops[1:]), top], scale * at(lead)
+        divisor = value_at(lead, n)
+        top = sum(value_at(m, n) * each for m, each in zip(multipliers, reversed(tops)))
+        tops, scale = [*(each * divisor for each in tops[1:]), top], scale * divisor
         terms.append(Fraction(top, scale))
     return terms
 

@@ -6,6 +6,7 @@ import math
 import random
 
 import program
+from model import carry_on
 
 run = functools.partial(program.run, seconds=10)
 rng = random.Random(1)
@@ -48,11 +49,7 @@ def draw(count):
 def plant(order, degree, count):
     """Returns terms that follow a rule in which no coefficient is zero."""
     multipliers = [draw(degree + 1) for _ in range(order)]
-    terms = draw(order)
-    for n in range(order, count):
-        at = lambda polynomial: sum(c * n**power for power, c in enumerate(polynomial))
-        terms.append(sum(at(m) * term for m, term in zip(multipliers, reversed(terms))))
-    return terms
+    return list(carry_on(draw(order), range(count), multipliers).values())
 
 
 def with_slip(terms, at):

@@ -6,6 +6,7 @@ Each has to be answered in seconds. A long rule that's real still has to be foun
 import math
 import random
 
+from model import carry_on
 from program import run
 
 rng = random.Random(1)
@@ -47,9 +48,7 @@ def plant(order, degree, count):
     """Returns terms with a(n) = p(n)*a(n - order), which grow slowly enough to fit quickly."""
     multiplier = [rng.randint(1, 3) for _ in range(degree + 1)]
     terms = [rng.randint(1, 999) for _ in range(order)]
-    for n in range(order, count):
-        terms.append(sum(c * n**power for power, c in enumerate(multiplier)) * terms[-order])
-    return terms
+    return list(carry_on(terms, range(count), [[0]] * (order - 1) + [multiplier]).values())
 
 
 for order, degree in [(81, 0), (31, 1), (33, 1)]:

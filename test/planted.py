@@ -4,6 +4,7 @@ import random
 import re
 from fractions import Fraction
 
+from model import carry_on
 from program import run, seeds
 
 LATER = 8
@@ -26,10 +27,7 @@ def plant(rng, positions, degree):
     multipliers = [[rng.randint(-4, 4) for _ in range(degree + 1)] for _ in range(order)]
     start = order + rng.choice([0, 0, 1, 3])
     terms = [Fraction(rng.randint(-9, 9), rng.choice([1, 1, 2])) for _ in range(start)]
-    for n in positions[start:]:
-        at = lambda polynomial: sum(c * n**power for power, c in enumerate(polynomial))
-        terms.append(sum(at(m) * term for m, term in zip(multipliers, reversed(terms))) / at(lead))
-    return dict(zip(positions, terms)), (order + 1) * (degree + 1)
+    return carry_on(terms, positions, multipliers, lead), (order + 1) * (degree + 1)
 
 
 def replay(rule, end):

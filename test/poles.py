@@ -8,7 +8,7 @@ import random
 import re
 from fractions import Fraction
 
-from model import Stop, gives_all, line
+from model import Stop, carry_on, gives_all, line, value_at
 from program import run, seeds, term_lines
 
 LATER = 8
@@ -26,22 +26,19 @@ def plant(rng, positions, pole):
     Any term will do at the pole. In some of the lists the equation holds there too, as 0 = 0.
     """
     order = rng.randint(1, 2)
-    multipliers = [(draw(rng), draw(rng)) for _ in range(order)]
+    multipliers = [[draw(rng), draw(rng)] for _ in range(order)]
     if order == 2 and rng.random() < 0.5 and pole in positions[order:]:
         before = positions[: positions.index(pole)]
         # Work backward from two terms that make the right side zero at the pole.
-        p, q = (slope * pole + constant for slope, constant in multipliers)
+        p, q = (value_at(multiplier, pole) for multiplier in multipliers)
         terms = [Fraction(p), Fraction(-q)]
         for n in reversed(before[order:]):
-            p, q = (slope * n + constant for slope, constant in multipliers)
+            p, q = (value_at(multiplier, n) for multiplier in multipliers)
             terms.insert(0, ((n - pole) * terms[1] - p * terms[0]) / q)
     else:
         terms = [Fraction(draw(rng)) for _ in range(order)]
 
-    for n in positions[len(terms) :]:
-        right = sum((m[0] * n + m[1]) * term for m, term in zip(multipliers, reversed(terms)))
-        terms.append(Fraction(draw(rng)) if n == pole else right / (n - pole))
-    return dict(zip(positions, terms)), order
+    return carry_on(terms, positions, multipliers, [-pole, 1], at_pole=lambda: draw(rng)), order
 
 
 def check(seed):

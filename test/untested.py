@@ -9,6 +9,7 @@ import random
 import re
 from collections import namedtuple
 
+from model import carry_on
 from program import run
 
 Rule = namedtuple("Rule", "order degree opening")
@@ -23,11 +24,7 @@ def draw():
 
 def plant(rule, positions):
     multipliers = [[draw() for _ in range(rule.degree + 1)] for _ in range(rule.order)]
-    terms = [draw() for _ in range(rule.opening + rule.order)][: len(positions)]
-    for n in positions[len(terms) :]:
-        at = lambda polynomial: sum(c * n**power for power, c in enumerate(polynomial))
-        terms.append(sum(at(m) * term for m, term in zip(multipliers, reversed(terms))))
-    return dict(zip(positions, terms))
+    return carry_on([draw() for _ in range(rule.opening + rule.order)], positions, multipliers)
 
 
 def search(terms, options):
