@@ -207,12 +207,12 @@ Only tested:
 - That the list of what couldn't be tested is true and whole. test/untested.py plants rules on both
   sides of each limit.
 - That long rules are found, and that most long lists with zeros or repeats take seconds.
-  test/near_misses.py and test/long_waits.py draw some of each. A rule of over 12 coefficients is
+  test/long_with_rule.py and test/long_without_rule.py draw some of each. A rule of over 12 coefficients is
   worked out by way of primes, which src/long_fit.tests compares with exact elimination.
 - That a long rule with fractions is checked on a thousand terms, or carried on for a thousand, in
   seconds. test/long_fractions.py allows ten, and compares the terms with Python's.
 - Which spare term failed. That's worked out modulo a drawn prime, and isn't checked exactly.
-  test/long_waits.py plants slips in rules of many sizes.
+  test/long_with_rule.py plants slips in rules of many sizes.
 - How a rule, its opening and its spare terms are printed. test/planted.py plants rules, and works
   out the terms again in Python from the printed rule alone.
 - Farther terms of a rule with constant multipliers, which are reached by doubling, and remainders,

@@ -53,3 +53,12 @@ def carry_on(first_terms, positions, multipliers, lead=(1,), at_pole=None):
 
 def catalan(n):
     return math.comb(2 * n, n) // (n + 1)
+
+
+def ways_to_make(count, parts):
+    """How many ways there are to add the parts up to each total below `count`."""
+    ways = [1] + [0] * (count - 1)
+    for part in parts:
+        for total in range(part, count):
+            ways[total] += ways[total - part]
+    return ways

@@ -1,4 +1,5 @@
 """Starts the built program for the scripts."""
+import hashlib
 import os
 import subprocess
 import sys
@@ -18,6 +19,11 @@ def run(terms, *options, modulus=None, seconds=30):
 def term_lines(lines):
     """Returns the lines for earlier and later terms, without the report."""
     return [line for line in lines if line.startswith("a(")]
+
+
+def digest(lines):
+    """Stands for a whole report in a test."""
+    return hashlib.sha256("".join(f"{line}\n" for line in lines).encode()).hexdigest()[:16]
 
 
 def seeds(count):
