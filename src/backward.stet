@@ -5,19 +5,9 @@ import ./polynomial { value_at }
 import ./recurrence { Recurrence, sum_denominator, sum_numerator }
 import ./sum { Sum }
 
-// How many terms back the printed equation goes. It leaves out a multiplier that's always zero.
-pub fn depth(rule: Recurrence) -> Size {
-  claim result <= rule.order()
-  claim result == 0 or not rule.multipliers[result - 1].is_zero()
-  claim every index in result..rule.order() { rule.multipliers[index].is_zero() }
-
-  last = rule.multipliers.find_last_where(multiplier => not multiplier.is_zero()) else return 0
-  last + 1
-}
-
 // The rule's equation holds at n for these terms, which end with a(n).
 pub spec fn balances(rule: Recurrence, n: Int, terms: [Fraction]) -> Bool {
-  terms.size == depth(rule) + 1 and gap(rule, n, terms, terms.size - 1) == 0
+  terms.size == rule.depth() + 1 and gap(rule, n, terms, terms.size - 1) == 0
 }
 
 // The left side less the first `count` summands of the right, times their terms' denominators.
@@ -30,8 +20,8 @@ pub spec fn gap(rule: Recurrence, n: Int, terms: [Fraction], count: Int) -> Int 
 
 // What the term that's furthest back is multiplied by, at n.
 pub spec fn oldest_multiplier(rule: Recurrence, n: Int) -> Int {
-  if depth(rule) == 0 { return value_at(rule.lead.coefficients, n) }
-  value_at(rule.multipliers[depth(rule) - 1].coefficients, n)
+  if rule.depth() == 0 { return value_at(rule.lead.coefficients, n) }
+  value_at(rule.multipliers[rule.depth() - 1].coefficients, n)
 }
 
 // The equation's left side less its right side, as far back as `terms` go. They end with a(n).
@@ -70,7 +60,7 @@ fn imbalance(rule: Recurrence, n: Int, terms: [Fraction]) -> Sum {
 
 // True if the equation holds at n, even as 0 = 0. `terms` has all of its terms, and ends with a(n).
 pub fn is_met(rule: Recurrence, n: Int, terms: [Fraction]) -> Bool {
-  require terms.size == depth(rule) + 1
+  require terms.size == rule.depth() + 1
   claim result == balances(rule, n, terms)
 
   imbalance(rule, n, terms).numerator.is_zero()
@@ -79,7 +69,7 @@ pub fn is_met(rule: Recurrence, n: Int, terms: [Fraction]) -> Bool {
 // `later` has the equation's other terms, which end with a(n). Returns none where solving it would
 // divide by zero.
 pub fn term_before(rule: Recurrence, n: Int, later: [Fraction]) -> Fraction? {
-  require later.size == depth(rule)
+  require later.size == rule.depth()
   claim (result is none) == (oldest_multiplier(rule, n) == 0)
   claim if result is some(term) { balances(rule, n, [term] + later) }
 

@@ -37,12 +37,12 @@ test "solving backward undoes each step of a rule that was found" (seed: u64) {
   for found in draw_strands(edit rng) {
     Confirmed { rule, sequence, .. } = found
     for index in rule.start..sequence.terms.size {
-      oldest = index - depth(rule)
+      oldest = index - rule.depth()
       n = sequence.position(index)
       if term_before(rule, n, sequence.terms[oldest + 1..index + 1]) is some(term) {
         expect term == sequence.terms[oldest]
       } else {
-        expect rule.multipliers[depth(rule) - 1].at(n).is_zero()
+        expect rule.multipliers[rule.depth() - 1].at(n).is_zero()
       }
     }
   }

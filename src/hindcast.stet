@@ -1,6 +1,6 @@
 // Works out the terms before the given ones, by running a confirmed rule backward.
 import big { Integer }
-import ./backward { balances, depth, is_met, oldest_multiplier, term_before }
+import ./backward { balances, is_met, oldest_multiplier, term_before }
 import ./forecast { position_of }
 import ./fraction { Fraction }
 import ./recurrence { Recurrence }
@@ -16,7 +16,7 @@ pub type Earlier =
 
 // The equation holds all through the given terms, even before the rule's starting point.
 spec fn meets_opening(found: Confirmed) -> Bool {
-  width = depth(found.rule)
+  width = found.rule.depth()
   every index in width..found.rule.start {
     balances(found.rule, position_of(found, index), found.sequence.terms[index - width..index + 1])
   }
@@ -45,7 +45,7 @@ spec fn follows(rule: Recurrence, n: Int, later: [Earlier], earlier: Earlier) ->
 
 // Each of the first `count` terms follows from those after it. The given ones begin just there.
 spec fn runs_back(found: Confirmed, terms: [Earlier], count: Int) -> Bool {
-  width = depth(found.rule)
+  width = found.rule.depth()
   terms.size == count + width and every index in 0..count {
     n = position_of(found, index + width - count)
     follows(found.rule, n, terms[index + 1..index + 1 + width], terms[index])
@@ -54,10 +54,10 @@ spec fn runs_back(found: Confirmed, terms: [Earlier], count: Int) -> Bool {
 
 // The given terms that the first step back needs.
 fn first_terms(found: Confirmed) -> List<Earlier> {
-  claim result.size == depth(found.rule)
+  claim result.size == found.rule.depth()
   claim every at, each in result { each is :known(term) and term == found.sequence.terms[at] }
 
-  found.sequence.terms[..depth(found.rule)].map(term => Earlier.known(term))
+  found.sequence.terms[..found.rule.depth()].map(term => Earlier.known(term))
 }
 
 // The `count` terms before the given ones, in rising order of position.
@@ -83,7 +83,7 @@ fn run_back(found: Confirmed, count: Size) -> List<Earlier> {
 
   if is_broken_by_opening(found) { return List.filled(count, Earlier.behind_opening) }
 
-  width = depth(found.rule)
+  width = found.rule.depth()
   var terms = first_terms(found)
   for done in 0..count {
     invariant runs_back(found, terms, done) and terms[done..] == first_terms(found)
@@ -101,7 +101,7 @@ fn is_broken_by_opening(found: Confirmed) -> Bool {
   claim result == not meets_opening(found)
 
   Confirmed { rule, sequence, .. } = found
-  width = depth(rule)
+  width = rule.depth()
   for index in width..rule.start {
     terms = sequence.terms[index - width..index + 1]
     if not is_met(rule, sequence.position(index), terms) { return true }
@@ -112,7 +112,7 @@ fn is_broken_by_opening(found: Confirmed) -> Bool {
 
 // `later` has the equation's other terms, which end with a(n).
 fn step_back(rule: Recurrence, n: Int, later: [Earlier]) -> Earlier {
-  require later.size == depth(rule)
+  require later.size == rule.depth()
   claim follows(rule, n, later, result)
 
   var stops = List<Int>()
@@ -126,18 +126,13 @@ fn step_back(rule: Recurrence, n: Int, later: [Earlier]) -> Earlier {
       if later[seen] is :blocked(stop) and lacks(rule, later, seen, stop) { not stops.is_empty() }
     }
 
-    if term is :blocked(stop) and is_in_equation(rule, later.size - 1 - at) { stops.push(stop) }
+    // A multiplier that's zero at just this n doesn't excuse a term, which may stand for 1/0.
+    if term is :blocked(stop) and rule.has_lag(later.size - 1 - at) { stops.push(stop) }
   }
 
   if stops.max() is some(stop) { return :blocked(stop) }
   term = term_before(rule, n, later.map(each => each.or_zero())) else return :blocked(n)
   :known(term)
-}
-
-// Whether the printed equation has the term that's this far back. A multiplier that's zero at just
-// one n doesn't excuse a term, since the one that's missing may stand for 1/0.
-fn is_in_equation(rule: Recurrence, back: Int) -> Bool {
-  back == 0 or not rule.multipliers[back - 1].is_zero()
 }
 
 // Zero stands in for a missing term that the equation skips.

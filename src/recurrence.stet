@@ -14,14 +14,31 @@ pub data Recurrence { lead: Polynomial, multipliers: List<Polynomial>, start: Si
 // How many terms back it reaches.
 pub fn Recurrence.order(self) -> Size { @multipliers.size }
 
-// How far back each term of its printed equation is, beginning with 0 for a(n).
+// Whether its printed equation has the term that's `lag` back. It has a(n), at a lag of 0, and
+// leaves out a term whose multiplier is always zero.
+pub fn Recurrence.has_lag(self, lag: Size) -> Bool {
+  lag == 0 or not @multipliers[lag - 1].is_zero()
+}
+
+// How far back each term of its printed equation is, in rising order.
 pub fn Recurrence.lags(self) -> List<Size> {
-  var lags: List<Size> = [0]
-  for index, multiplier in @multipliers {
-    if not multiplier.is_zero() { lags.push(index + 1) }
+  var lags = List<Size>()
+  for lag in 0..=@order() {
+    if @has_lag(lag) { lags.push(lag) }
   }
 
   lags
+}
+
+// The highest of those lags.
+pub fn Recurrence.depth(self) -> Size {
+  claim result <= @order()
+  claim result == 0 or not @multipliers[result - 1].is_zero()
+  claim every index in result..@order() { @multipliers[index].is_zero() }
+
+  var lag = @order()
+  while not @has_lag(lag) { lag -= 1 }
+  lag
 }
 
 // True if no multiplier depends on position, including the one on the left side.
