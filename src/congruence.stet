@@ -1,6 +1,7 @@
 // Remainders of fractions, modulo the number that --mod gives.
 import big { Integer, is_congruent }
 import ./fraction { Factor, is_common_factor, is_lowest }
+import ./integers { floor_divide }
 
 // Unlike the search's primes, it can be of any size, and needn't be prime.
 pub type Modulus { pub readonly number: Integer }
@@ -111,8 +112,4 @@ proof fn shares_no_factor(a: Int, b: Int, a_count: Int, b_count: Int) {
   } by {
     prove factor.value * (a_count * (a / factor.value) + b_count * (b / factor.value)) == 1
   }
-}
-
-fn floor_divide(number: Integer, divisor: Integer) -> big.Division {
-  number.div_rem_floor(divisor) else panic("the divisor is positive")
 }

@@ -1,9 +1,12 @@
-// Solves exactly for the coefficients of a recurrence of one shape.
+// Solves exactly for the coefficients of a recurrence of one shape. Each vector here has a value
+// for each coefficient: those that go with a(n), then with a(n-1), and so on.
 import big { Integer }
-import ./fraction { divide_exactly, gcd }
+import ./integers { divide_exactly, gcd }
 import ./polynomial { Polynomial }
 import ./recurrence { Recurrence }
+import ./scaled { Scaled }
 import ./sequence { Sequence }
+import ./vector { Vector, dot, lowest_terms }
 
 // A recurrence reaches back `order` terms, and has powers of n up to `degree` in its multipliers.
 pub data Shape { order: Size, degree: Size }
@@ -20,9 +23,6 @@ pub spec fn has_shape(rule: Recurrence, shape: Shape) -> Bool {
 // The rules of one shape that the terms bear out, whose equation holds from the index `holds_from`
 // to the last term. Up to scale there's seldom more than one.
 pub data Fit { shape: Shape, holds_from: Size, rules: List<Recurrence> }
-
-// A value for each of a shape's coefficients: those that go with a(n), then with a(n-1), and so on.
-pub type Vector = List<Integer>
 
 // Each term gives a linear equation in the coefficients. Taking them from the last term backward,
 // until one would leave no solution, finds the rule and the end of an irregular opening together.
@@ -66,15 +66,10 @@ fn unit_vectors(size: Size) -> List<Vector> {
 
 // What each coefficient is multiplied by at this index, with the denominators cleared.
 pub fn equation(sequence: Sequence, shape: Shape, index: Int) -> Vector {
-  window = sequence.terms[index - shape.order..index + 1]
-  var scale = Integer.from_int(1)
-  for term in window {
-    scale = scale.mul(divide_exactly(term.denominator, gcd(scale, term.denominator)))
-  }
-
+  var window = Scaled.of(sequence.terms[index - shape.order..index + 1])
   var factors = List<Integer>()
-  for term in reverse window {
-    var factor = term.numerator.mul(divide_exactly(scale, term.denominator))
+  while window.numerators.pop() is some(numerator) {
+    var factor = numerator
     for _ in 0..=shape.degree {
       factors.push(factor)
       factor = factor.mul_int(sequence.position(index))
@@ -98,19 +93,6 @@ fn narrow(edit solutions: List<Vector>, take errors: List<Integer>, at: Size) {
       List.filled_by(pivot.size, i => solutions[index][i].mul(keep).sub(pivot[i].mul(cancel)))
     )
   }
-}
-
-pub fn dot(a: Vector, b: Vector) -> Integer {
-  var total = Integer.from_int(0)
-  for index, value in a { total = total.add(value.mul(b[index])) }
-  total
-}
-
-pub fn lowest_terms(vector: Vector) -> Vector {
-  var common = Integer.from_int(0)
-  for value in vector { common = gcd(common, value) }
-  if common.is_zero() { return vector }
-  vector.map(value => divide_exactly(value, common))
 }
 
 // Moves the earlier terms to the right side, and makes the lead's highest coefficient positive.

@@ -1,14 +1,14 @@
 // Works out later terms from a confirmed rule.
 import big { Integer }
 import ./congruence { Modulus }
+import ./easy_remainders { EasyRemainders }
 import ./fraction { Fraction, is_lowest }
 import ./leaper { Leaper }
-import ./polynomial { value_at }
 import ./out_of_reach { OutOfReach, Request, is_huge, max_distance }
+import ./polynomial { value_at }
 import ./recurrence { Recurrence, determines }
 import ./roots { first_root }
 import ./search { Answer }
-import ./easy_remainders { EasyRemainders }
 import ./trial { Confirmed }
 
 // The rule would divide by zero at this position, so it gives no term there or after.

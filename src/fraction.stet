@@ -1,5 +1,6 @@
 // Exact fractions of any size.
 import big { Integer }
+import ./integers { divide_exactly, gcd }
 
 // Always in lowest terms with a positive denominator, so `==` compares values.
 pub type Fraction { pub readonly numerator: Integer, pub readonly denominator: Integer }
@@ -105,15 +106,4 @@ pub Fraction is Shown {
 
     if @denominator.to_int() == 1 { "{@numerator}" } else { "{@numerator}/{@denominator}" }
   }
-}
-
-pub fn gcd(a: Integer, b: Integer) -> Integer { a.magnitude.gcd(b.magnitude).to_integer() }
-
-// Panics unless `divisor` is a nonzero factor of `number`.
-pub fn divide_exactly(number: Integer, divisor: Integer) -> Integer {
-  claim divisor.value() != 0 and result.value() * divisor.value() == number.value()
-
-  division = number.div_rem_truncated(divisor) else panic("the divisor is zero")
-  if not division.remainder.is_zero() { panic("the divisor isn't a factor") }
-  division.quotient
 }

@@ -5,12 +5,12 @@
 // read as a polynomial's coefficients, multiplying two of them adds their indexes.
 import big { Integer }
 import ./congruence { Modulus }
-import ./fit { dot }
 import ./fraction { Fraction }
 import ./out_of_reach { OutOfReach }
 import ./recurrence { Recurrence }
 import ./scaled { Scaled }
 import ./trial { Confirmed }
+import ./vector { dot }
 
 // About how many single steps take as long as a leap. It's fewer if long coefficients slow each
 // one.

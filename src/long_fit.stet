@@ -1,10 +1,11 @@
 // Solves exactly for the coefficients of a long recurrence, by way of primes. Eliminating with
 // exact numbers would build huge ones, even on the way to a rule whose own are small.
-import ./fit { Fit, Shape, Vector, dot, equation, has_shape, to_recurrence }
-import ./reduced { Reductions }
+import ./fit { Fit, Shape, equation, has_shape, to_recurrence }
 import ./reconstruction { Reconstruction }
+import ./reduced { Reductions }
 import ./sequence { Sequence }
 import ./sketch { sketch }
+import ./vector { Vector, dot }
 
 // Gives the same answer as `fit`. It sketches the rules modulo more and more primes, until their
 // exact coefficients can be told.

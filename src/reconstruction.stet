@@ -1,7 +1,8 @@
 // Works out a list of fractions from their residues modulo more and more primes.
 import big { Integer }
-import ./fit { Vector, lowest_terms }
+import ./integers { floor_divide }
 import ./prime_field { PrimeField, Residue }
+import ./vector { Vector, lowest_terms }
 
 // Each value is known modulo `product`, which is that of the primes so far.
 pub type Reconstruction { product: Integer, values: List<Integer> }
@@ -40,7 +41,7 @@ pub fn Reconstruction.guess(self) -> Vector? {
 }
 
 fn Reconstruction.nearest_zero(self, number: Integer) -> Integer {
-  rest = divide(number, @product).remainder
+  rest = floor_divide(number, @product).remainder
   if rest.shl(1).compare(@product) > 0 { rest.sub(@product) } else { rest }
 }
 
@@ -50,15 +51,11 @@ fn denominator(value: Integer, product: Integer, limit: Integer) -> Integer {
   var last_top = copy product, top = value.abs()
   var last_bottom = Integer.from_int(0), bottom = Integer.from_int(1)
   while top.compare(limit) > 0 {
-    division = divide(last_top, top)
+    division = floor_divide(last_top, top)
     last_top = replace(edit top, division.remainder)
     last_bottom = last_bottom.add(division.quotient.mul(bottom))
     swap(edit last_bottom, edit bottom)
   }
 
   bottom
-}
-
-fn divide(number: Integer, divisor: Integer) -> big.Division {
-  number.div_rem_floor(divisor) else panic("the divisor is positive")
 }

@@ -1,7 +1,8 @@
 // Fractions over one denominator. They can be added up and multiplied without any division.
 import big { Integer }
 import ./congruence { Modulus }
-import ./fraction { Fraction, divide_exactly, gcd }
+import ./fraction { Fraction }
+import ./integers { divide_exactly, gcd }
 import ./out_of_reach
 
 pub data Scaled { numerators: List<Integer>, denominator: Integer }

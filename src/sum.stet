@@ -1,6 +1,7 @@
 // Adds up multiples of fractions.
 import big { Integer }
-import ./fraction { Fraction, divide_exactly, gcd }
+import ./fraction { Fraction }
+import ./integers { divide_exactly, gcd }
 
 // A fraction that isn't reduced.
 pub data Sum { numerator: Integer, denominator: Integer }

@@ -1,0 +1,17 @@
+// Divisions and common factors of whole numbers of any size.
+import big { Integer }
+
+pub fn gcd(a: Integer, b: Integer) -> Integer { a.magnitude.gcd(b.magnitude).to_integer() }
+
+// Panics unless `divisor` is a nonzero factor of `number`.
+pub fn divide_exactly(number: Integer, divisor: Integer) -> Integer {
+  claim divisor.value() != 0 and result.value() * divisor.value() == number.value()
+
+  division = number.div_rem_truncated(divisor) else panic("the divisor is zero")
+  if not division.remainder.is_zero() { panic("the divisor isn't a factor") }
+  division.quotient
+}
+
+pub fn floor_divide(number: Integer, divisor: Integer) -> big.Division {
+  number.div_rem_floor(divisor) else panic("the divisor is positive")
+}
