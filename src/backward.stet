@@ -2,8 +2,8 @@
 import big { Integer }
 import ./fraction { Fraction }
 import ./polynomial { value_at }
+import ./quotient { Quotient }
 import ./recurrence { Recurrence, sum_denominator, sum_numerator }
-import ./sum { Sum }
 
 // The rule's equation holds at n for these terms, which end with a(n).
 pub spec fn balances(rule: Recurrence, n: Int, terms: [Fraction]) -> Bool {
@@ -25,7 +25,7 @@ pub spec fn oldest_multiplier(rule: Recurrence, n: Int) -> Int {
 }
 
 // The equation's left side less its right side, as far back as `terms` go. They end with a(n).
-fn imbalance(rule: Recurrence, n: Int, terms: [Fraction]) -> Sum {
+fn imbalance(rule: Recurrence, n: Int, terms: [Fraction]) -> Quotient {
   require 1 <= terms.size <= rule.order() + 1
   claim result.denominator.value() != 0
   claim sum_denominator(terms[..terms.size - 1], terms.size - 1) > 0
@@ -35,7 +35,7 @@ fn imbalance(rule: Recurrence, n: Int, terms: [Fraction]) -> Sum {
 
   newest = terms[terms.size - 1]
   earlier = terms[..terms.size - 1]
-  var sum = Sum {
+  var sum = Quotient {
     numerator: rule.lead.at(n).mul(newest.numerator),
     denominator: newest.denominator,
   }
@@ -121,7 +121,7 @@ proof fn older_term_is_not_summed(
 proof fn quotient_closes_the_gap(
   top: Int,
   bottom: Int,
-  rest: Sum,
+  rest: Quotient,
   multiplier: Int,
   term: Fraction,
 ) {

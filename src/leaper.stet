@@ -7,6 +7,7 @@ import big { Integer }
 import ./congruence { Modulus }
 import ./fraction { Fraction }
 import ./out_of_reach { OutOfReach }
+import ./quotient { Quotient }
 import ./recurrence { Recurrence }
 import ./scaled { Scaled }
 import ./trial { Confirmed }
@@ -70,7 +71,7 @@ pub fn Leaper.term_after(edit self, count: u64) -> Fraction {
   require @modulus is none
 
   term = @quotient_after(count)
-  Fraction.of(term.numerators[0], term.denominator) else panic("a rule's lead isn't zero")
+  Fraction.of(term.numerator, term.denominator) else panic("a rule's lead isn't zero")
 }
 
 // Returns that term's remainder, or none if a denominator on the way shares a factor with the
@@ -80,11 +81,11 @@ pub fn Leaper.remainder_after(edit self, count: u64) -> Integer? {
 
   modulus = copy @modulus else panic("only a leaper with a modulus is asked for remainders")
   term = @quotient_after(count)
-  modulus.divide(term.numerators[0], term.denominator)
+  modulus.divide(term.numerator, term.denominator)
 }
 
 // Counts have to come in rising order.
-fn Leaper.quotient_after(edit self, count: u64) -> Scaled {
+fn Leaper.quotient_after(edit self, count: u64) -> Quotient {
   if @has_met_huge_term { fail OutOfReach {} }
   @move_to(count + u64(@order()) - 1)
   @term()
@@ -144,10 +145,10 @@ fn Leaper.shorten(edit self) {
   if @modulus is some(modulus) { @weights.shrink(modulus) } else { @weights.cancel(lead) }
 }
 
-// Returns b(index) alone. If it's exact, it's in lowest terms.
-fn Leaper.term(self) -> Scaled {
-  var term = Scaled {
-    numerators: [dot(@weights.numerators, @given.numerators)],
+// Returns b(index). If it's exact, it's in lowest terms.
+fn Leaper.term(self) -> Quotient {
+  var term = Quotient {
+    numerator: dot(@weights.numerators, @given.numerators),
     denominator: @weights.denominator.mul(@given.denominator),
   }
 

@@ -2,8 +2,8 @@
 import big { Integer }
 import ./fraction { Fraction }
 import ./polynomial { Polynomial, value_at }
+import ./quotient { Quotient }
 import ./sequence { Sequence }
-import ./sum { Sum }
 
 // lead(n)*a(n) = multipliers[0](n)*a(n-1) + multipliers[1](n)*a(n-2) + ...
 //
@@ -127,18 +127,16 @@ pub proof fn older_terms_are_ignored(
     == determines(rule, n, earlier[earlier.size - kept..], term)
 }
 
-// The equation solved for a(n), as a quotient that isn't reduced and whose divisor may be zero.
-data Quotient { dividend: Integer, divisor: Integer }
-
+// The equation solved for a(n). Its denominator is zero where the rule divides by zero.
 fn Recurrence.solve(self, n: Int, earlier: [Fraction]) -> Quotient {
   require @order() <= earlier.size
   claim sum_denominator(earlier, @order()) > 0
-  claim (result.divisor.value() == 0) == (value_at(@lead.coefficients, n) == 0)
-  claim result.dividend.value() * value_at(@lead.coefficients, n)
+  claim (result.denominator.value() == 0) == (value_at(@lead.coefficients, n) == 0)
+  claim result.numerator.value() * value_at(@lead.coefficients, n)
       * sum_denominator(earlier, @order())
-    == sum_numerator(@multipliers, n, earlier, @order()) * result.divisor.value()
+    == sum_numerator(@multipliers, n, earlier, @order()) * result.denominator.value()
 
-  var sum = Sum { numerator: Integer.from_int(0), denominator: Integer.from_int(1) }
+  var sum = Quotient { numerator: Integer.from_int(0), denominator: Integer.from_int(1) }
   for done, multiplier in @multipliers {
     // The sum is that of the first `done` summands.
     invariant sum.denominator.value() != 0 and sum_denominator(earlier, done) > 0
@@ -148,7 +146,7 @@ fn Recurrence.solve(self, n: Int, earlier: [Fraction]) -> Quotient {
     sum.add(multiplier.at(n), earlier[earlier.size - 1 - done])
   }
 
-  Quotient { dividend: sum.numerator, divisor: @lead.at(n).mul(sum.denominator) }
+  Quotient { numerator: sum.numerator, denominator: @lead.at(n).mul(sum.denominator) }
 }
 
 // Returns none where the rule would divide by zero.
@@ -158,7 +156,7 @@ pub fn Recurrence.term_after(self, n: Int, earlier: [Fraction]) -> Fraction? {
   claim if result is some(term) { determines(self, n, earlier, term) }
 
   quotient = @solve(n, earlier)
-  Fraction.of(quotient.dividend, quotient.divisor)
+  Fraction.of(quotient.numerator, quotient.denominator)
 }
 
 fn Recurrence.gives(self, n: Int, earlier: [Fraction], term: Fraction) -> Bool {
@@ -172,16 +170,17 @@ fn Recurrence.gives(self, n: Int, earlier: [Fraction], term: Fraction) -> Bool {
     value_at(@lead.coefficients, n) * sum_denominator(earlier, @order()),
     term,
   )
-  difference = term.numerator.mul(quotient.divisor).sub(quotient.dividend.mul(term.denominator))
-  not quotient.divisor.is_zero() and difference.is_zero()
+  difference =
+    term.numerator.mul(quotient.denominator).sub(quotient.numerator.mul(term.denominator))
+  not quotient.denominator.is_zero() and difference.is_zero()
 }
 
 // `quotient` is `top / bottom`, so a term equals both or neither.
 proof fn equal_quotients_agree(quotient: Quotient, top: Int, bottom: Int, term: Fraction) {
-  require quotient.dividend.value() * bottom == top * quotient.divisor.value()
-  claim if quotient.divisor.value() != 0 and bottom != 0 {
-    (term.numerator.value() * quotient.divisor.value()
-        == quotient.dividend.value() * term.denominator.value())
+  require quotient.numerator.value() * bottom == top * quotient.denominator.value()
+  claim if quotient.denominator.value() != 0 and bottom != 0 {
+    (term.numerator.value() * quotient.denominator.value()
+        == quotient.numerator.value() * term.denominator.value())
       == (term.numerator.value() * bottom == top * term.denominator.value())
   }
 }

@@ -2,7 +2,7 @@
 import big { Integer }
 import ./congruence { Modulus }
 import ./fraction { Fraction }
-import ./integers { divide_exactly, gcd }
+import ./integers { cancel_common_factors, divide_exactly, gcd }
 import ./out_of_reach
 
 pub data Scaled { numerators: List<Integer>, denominator: Integer }
@@ -19,21 +19,9 @@ pub fn Scaled.of(terms: [Fraction]) -> Scaled {
   Scaled { numerators, denominator }
 }
 
-// Cancels all that the numerators and the denominator have in common, provided that each prime in
-// the denominator divides `base`. The gcd of two numbers of a million digits takes over ten
-// seconds, so this starts from the small one.
+// Puts it in lowest terms, provided that each prime in the denominator divides `base`.
 pub fn Scaled.cancel(edit self, base: Integer) {
-  var common = gcd(base, @denominator)
-  loop {
-    for numerator in @numerators {
-      if common.to_int() != 1 { common = gcd(common, numerator) }
-    }
-
-    if common.to_int() == 1 { return }
-    for edit numerator in @numerators { numerator = divide_exactly(numerator, common) }
-    @denominator = divide_exactly(@denominator, common)
-    common = gcd(common.mul(common), @denominator)
-  }
+  cancel_common_factors(edit @numerators, edit @denominator, base)
 }
 
 // Takes multiples of the modulus out of each number.
