@@ -1,6 +1,7 @@
 import random
 import ./drawn { carry_on, draw_sequence }
 import ./samples { modulus_of, sequence_of }
+import ./trial { Confirmed }
 
 fn forecast_of(terms: Str) -> Forecast {
   :found(answer) = search.search(sequence_of(terms), 3) else panic("the sample has a rule")

@@ -1,11 +1,10 @@
 // Works out the terms before the given ones, by running a confirmed rule backward.
 import big { Integer }
 import ./backward { balances, is_met, oldest_multiplier, term_before }
-import ./forecast { position_of }
 import ./fraction { Fraction }
 import ./recurrence { Recurrence }
 import ./search { Answer }
-import ./trial { Confirmed }
+import ./trial { Confirmed, position_of }
 
 // What the rule makes of one position.
 pub type Earlier =

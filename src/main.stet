@@ -4,14 +4,14 @@ import cli
 import io
 import system
 import ./congruence { Modulus }
-import ./forecast {
-  Forecast, Undetermined, covers_every_position, is_blocked, is_stepped, reaches, rule_for,
-}
+import ./forecast { Forecast }
+import ./forecast_spec { covers_every_position, is_blocked, is_stepped, reaches, rule_for }
 import ./fraction { Fraction }
 import ./hindcast { Earlier, earlier_terms }
 import ./input
 import ./out_of_reach { OutOfReach, Request }
 import ./report
+import ./runner { Undetermined }
 import ./search { Answer }
 import ./sequence { Sequence }
 

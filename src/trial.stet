@@ -32,6 +32,11 @@ pub type Confirmed {
   // The spare terms aren't just zeros that any multipliers would give.
   claim can_test(@sequence.terms, @spare_count, @rule.lags())
 
+// The position that an index of its sequence stands at, for claims to use.
+pub spec fn position_of(found: Confirmed, index: Int) -> Int {
+  found.sequence.first + index * found.sequence.step
+}
+
 // Why a rule that fitted wasn't confirmed.
 pub type NearMiss =
   // The simplest one didn't give the spare term at this position.
