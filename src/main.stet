@@ -9,86 +9,17 @@ import ./forecast_spec { covers_every_position, is_blocked, is_stepped, reaches,
 import ./fraction { Fraction }
 import ./hindcast { Earlier, earlier_terms }
 import ./input
+import ./options { Options, read_options }
 import ./out_of_reach { OutOfReach, Request }
 import ./report
 import ./runner { Undetermined }
 import ./search { Answer }
 import ./sequence { Sequence }
 
-// Finds the rule behind a list of exact terms.
-data Options {
-  // integers or fractions. With none, they're read from --file or standard input
-  terms: List<Text>,
-  file: cli.File?,      // read the terms from this file
-  back: BackCount = 0,  // print this many terms before the given ones
-  next: u32 = 0,        // print this many terms after the given ones
-  at: List<Int>,        // print the later term at this position
-  modulus: Modulus?,    // print the remainders of earlier and later terms modulo M, in their place
-  first: i32 = 0,       // the position of the first term
-  // how many of the last terms to hold back (default: a fifth, and at least 3)
-  hold: SpareCount?,
-}
-
-Options is cli.Cli {
-  terms as "TERM",
-  file as "-f --file FILE",
-  back as "--back COUNT",
-  next as "-n --next COUNT",
-  at as "--at POSITION",
-  modulus as "--mod M",
-  first as "--first POSITION",
-  hold as "--hold COUNT"
-}
-
-type BackCount = Int where 0 <= it <= 1000
-type SpareCount = u32 where it >= 2, "has to be at least 2"
-
 const no_rule: u8 = 1
 const bad_input: u8 = 2
 const too_few_terms: u8 = 3
 const term_undetermined: u8 = 4
-
-fn read_options() -> Options {
-  options = cli.read<Options>("findrule")
-  if has_term_after_position(Env.args().map(word => "{word}")) {
-    fail cli.invalid(
-      "findrule",
-      "a term can't come straight after the position of --at: repeat --at for each position, or put the terms first",
-    )
-  }
-
-  // This comes second, since the term that's beside a file may have been meant as a position.
-  if not options.terms.is_empty() and options.file is not none {
-    fail cli.invalid("findrule", "give the terms or --file, but not both")
-  }
-
-  options
-}
-
-// `words` is a command line that `cli.read` has accepted, so each --at has its position, and no
-// option's value looks like an option.
-fn has_term_after_position(words: [Text]) -> Bool {
-  for at, word in words {
-    if word == "--" { break }
-    is_position = word.starts_with("--at=") or words.get(at - 1) == "--at"
-    if is_position and words.get(at + 1) is some(next) and is_operand(next) { return true }
-  }
-
-  false
-}
-
-// A negative number starts with a dash too, but not with two, or with a dash and a letter.
-fn is_operand(word: Str) -> Bool {
-  not (word.bytes is ['-', second, ..] and (second == '-' or second.is_letter()))
-}
-
-// Bytes that aren't UTF-8 become replacement characters, which no term can contain.
-fn read_text(options: Options) -> Text {
-  if not options.terms.is_empty() { return options.terms.join(" ") }
-  var text = ""
-  io.reader_or_stdin(options.file?.path()).each_line(line => text.add("{line.utf8_lossy()}\n"))
-  text
-}
 
 fn complain(exit_code: u8, message: Str) -> u8 {
   io.report(exit_code, "findrule: {system.unquoted_line(message)}")
@@ -212,11 +143,6 @@ fn run(sequence: Sequence, options: Options) -> u8 {
   }
 
   term_count = sequence.terms.size
-  next_position = sequence.position(term_count)
-  if options.at.any(position => position < next_position) {
-    return complain(bad_input, "--at has to be after the given terms, so {next_position} or more")
-  }
-
   spare_count = if options.hold is some(count) {
     Int(count)
   } else {
@@ -227,7 +153,7 @@ fn run(sequence: Sequence, options: Options) -> u8 {
     :found(answer) => {
       Console.print(report.answer_found(answer))
       has_earlier = print_earlier_terms(answer, options)
-      has_later = print_later_terms(answer, next_position, options)
+      has_later = print_later_terms(answer, sequence.position(term_count), options)
       if has_earlier and has_later { 0 } else { term_undetermined }
     }
     :no_rule(near_miss) => {
@@ -243,7 +169,9 @@ fn run(sequence: Sequence, options: Options) -> u8 {
 
 fn main() -> u8 {
   options = read_options() catch e { return cli.report(e) }
-  text = read_text(options) catch e { return complain(bad_input, "{e}") }
+  text = options.read_text() catch e { return complain(bad_input, "{e}") }
   terms = input.parse_terms(text) catch e { return complain(bad_input, e.message()) }
-  run(Sequence { first: options.first, terms }, options)
+  sequence = Sequence { first: options.first, terms }
+  if options.complaint_for(sequence) is some(message) { return complain(bad_input, message) }
+  run(sequence, options)
 }
