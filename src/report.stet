@@ -1,6 +1,9 @@
-// Words what the search found.
+// Words what the search found, and the line for each term that was asked for.
+import big { Integer }
+import ./congruence { Modulus }
 import ./fitter { highest_degree, longest_order }
 import ./formula
+import ./fraction { Fraction }
 import ./search { Answer }
 import ./sequence { Offset, Sequence, count_in_strand }
 import ./trial { Confirmed, NearMiss }
@@ -111,4 +114,35 @@ fn values(sequence: Sequence, from: Int, end: Int) -> Text {
 fn span(sequence: Sequence, from: Int, end: Int, noun: Str) -> Text {
   text = "{(end - from).with_noun(noun)}, a({sequence.position(from)})"
   if end - from == 1 { text } else { "{text} to a({sequence.position(end - 1)})" }
+}
+
+// What there is to say of an earlier or a later term.
+pub type TermLine =
+  | term(Fraction)
+  // It's none if the term has no remainder.
+  | remainder(Integer?, Modulus)
+  // The rule divides by zero at this n.
+  | blocked(stop: Int)
+  | behind_opening
+  | out_of_reach
+
+// True if the line gives the term or the remainder that was asked for.
+pub fn TermLine.is_given(self) -> Bool { self is :term(_) | :remainder(some(_), _) }
+
+pub fn term_line(position: Int, line: TermLine) -> Text {
+  claim if line is :term(term) { result == "a({position}) = {term}" }
+  claim if line is :blocked(stop) {
+    result == "a({position}) isn't predicted: the rule divides by zero at n = {stop}"
+  }
+
+  claim if line is :out_of_reach { result == "a({position}) isn't predicted: it's out of reach" }
+
+  match line {
+    :term(term) => "a({position}) = {term}"
+    :remainder(some(number), modulus) => "a({position}) = {number} (mod {modulus})"
+    :remainder(none, modulus) => "a({position}) has no remainder modulo {modulus}"
+    :blocked(stop) => "a({position}) isn't predicted: the rule divides by zero at n = {stop}"
+    :behind_opening => "a({position}) isn't predicted: the irregular opening breaks the rule"
+    :out_of_reach => "a({position}) isn't predicted: it's out of reach"
+  }
 }
