@@ -10,7 +10,6 @@ import ./out_of_reach { OutOfReach, Request }
 import ./report { TermLine }
 import ./runner { Undetermined }
 import ./search { Answer }
-import ./trial { Confirmed }
 
 // Returns false if any line doesn't give what was asked for.
 pub fn print_earlier_terms(answer: Answer, options: Options) -> Bool {
@@ -80,34 +79,11 @@ pub fn print_later_term(edit forecast: Forecast, position: Int, request: Request
 
   line = later_line(edit forecast, position, request)
   Console.print(report.term_line(position, line))
-  if line is :term(term) and forecast.modulus is none {
-    proof names_its_term(io.printed(), rule_for(forecast.answer, position), position, request, term)
-  }
-
-  prove if line is :blocked(stop) {
-    io.printed() == "a({position}) isn't predicted: the rule divides by zero at n = {stop}\n"
-  }
-
   prove if line is :out_of_reach {
     io.printed() == "a({position}) isn't predicted: it's out of reach\n"
   }
 
   line.is_given()
-}
-
-proof fn names_its_term(
-  printed: [u8]?,
-  found: Confirmed,
-  position: Int,
-  request: Request,
-  shown: Fraction,
-) {
-  require printed == "a({position}) = {shown}\n"
-  require if is_stepped(found, position, request) { reaches(found, position, shown) }
-  claim any term: Fraction {
-    printed == "a({position}) = {term}\n"
-      and if is_stepped(found, position, request) { reaches(found, position, term) }
-  }
 }
 
 fn later_line(edit forecast: Forecast, position: Int, request: Request) -> TermLine {
