@@ -1,15 +1,7 @@
 import random
-import ./drawn { draw_strands }
-import ./samples { polynomial_of, sequence_of }
+import ./drawn { draw_confirmed }
+import ./samples { rule_of, sequence_of }
 import ./trial { Confirmed }
-
-fn rule_of(lead: [Int], multipliers: [List<Int>]) -> Recurrence {
-  Recurrence {
-    lead: polynomial_of(lead),
-    multipliers: multipliers.map(each => polynomial_of(each)),
-    start: multipliers.size,
-  }
-}
 
 test "each multiplier goes with its own term, at the position of the newest" {
   // (n + 1)*a(n) = n^2*a(n-1) - 2*a(n-2)
@@ -34,7 +26,7 @@ test "the term that's furthest back is that of the printed equation" {
 
 test "solving backward undoes each step of a rule that was found" (seed: u64) {
   var rng = random.new(seed)
-  for found in draw_strands(edit rng) {
+  for found in draw_confirmed(edit rng) {
     Confirmed { rule, sequence, .. } = found
     for index in rule.start..sequence.terms.size {
       oldest = index - rule.depth()

@@ -1,14 +1,11 @@
 import random
 import ./drawn { draw_sparse }
 import ./fit { Shape }
-import ./polynomial { Polynomial }
-import ./recurrence { Recurrence }
-import ./samples { polynomial_of, sequence_of }
+import ./samples { rule_of, sequence_of }
 
 // Judges the rule lead*a(n) = multiplier*a(n-2), from a(2) on.
 fn is_checked(lead: Int, multiplier: Int, terms: Str) -> Bool {
-  multipliers: List<Polynomial> = [polynomial_of([0]), polynomial_of([multiplier])]
-  rule = Recurrence { lead: polynomial_of([lead]), multipliers, start: 2 }
+  rule = rule_of([lead], [[0], [multiplier]])
   reduced = Reduced(sequence_of(terms))
   is_cross_checked(Sketch.of(rule, Shape { order: 2, degree: 0 }, reduced.field), reduced)
 }

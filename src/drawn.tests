@@ -4,7 +4,7 @@ import big { Integer }
 import random { Rng }
 import ./fraction { Fraction }
 import ./recurrence { Recurrence }
-import ./samples { polynomial_of }
+import ./samples { confirmed_in, polynomial_of }
 import ./search
 import ./sequence { Sequence }
 import ./trial { Confirmed }
@@ -77,13 +77,10 @@ pub fn draw_sparse(edit rng: Rng, count: Size) -> Sequence {
 
 fn draw_term(edit rng: Rng) -> Fraction { Fraction.whole(Integer.from_int(rng.between(-2, 3))) }
 
-// The rule of each strand of a drawn sequence, if it has them.
-pub fn draw_strands(edit rng: Rng) -> List<Confirmed> {
+// A drawn sequence's one rule, or the rule of each strand. It's empty if none is found.
+pub fn draw_confirmed(edit rng: Rng) -> List<Confirmed> {
   :found(answer) = search.search(draw_sequence(edit rng, 24), 3) else return []
-  match answer {
-    :single(found) => [found]
-    :woven(first, second) => [first, second]
-  }
+  confirmed_in(answer)
 }
 
 // The `count` terms after the given ones, worked out one by one, or as many as the rule gives.

@@ -1,7 +1,6 @@
 import random
 import ./drawn { carry_on, draw_sequence }
-import ./samples { modulus_of, sequence_of }
-import ./trial { Confirmed }
+import ./samples { confirmed_in, modulus_of, sequence_of }
 
 fn forecast_of(terms: Str) -> Forecast {
   :found(answer) = search.search(sequence_of(terms), 3) else panic("the sample has a rule")
@@ -55,14 +54,9 @@ test "a remainder is that of the exact term, whichever others were asked for" (s
   var rng = random.new(seed)
   :found(answer) = search.search(draw_sequence(edit rng, 24), 3) else return
   modulus = modulus_of(moduli[rng.below(moduli.size)])
-  strands: List<Confirmed> = match answer {
-    :single(found) => [found]
-    :woven(first, second) => [first, second]
-  }
-
   var forecast = Forecast(answer, modulus)
   share = if rng.chance(0.5) { 0.02 } else { 0.7 }
-  for found in strands {
+  for found in confirmed_in(answer) {
     for offset, term in carry_on(found, 120) {
       if not rng.chance(share) { continue }
       position = found.sequence.position(found.sequence.terms.size + offset)

@@ -1,13 +1,7 @@
-import ./samples { polynomial_of }
+import ./samples { rule_of }
 
 fn written(lead: List<Int>, multipliers: List<List<Int>>) -> Text {
-  rule = Recurrence {
-    lead: polynomial_of(lead),
-    multipliers: multipliers.map(multiplier => polynomial_of(multiplier)),
-    start: multipliers.size,
-  }
-
-  equation(rule, step: 1)
+  equation(rule_of(lead, multipliers), step: 1)
 }
 
 test written {

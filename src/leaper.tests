@@ -1,11 +1,11 @@
 import random
-import ./drawn { carry_on, draw_strands }
+import ./drawn { carry_on, draw_confirmed }
 import ./samples { sequence_of }
 import ./search
 
 test "a leap lands on the term that single steps reach" (seed: u64) {
   var rng = random.new(seed)
-  for found in draw_strands(edit rng).filter(found => found.rule.is_constant()) {
+  for found in draw_confirmed(edit rng).filter(found => found.rule.is_constant()) {
     terms = carry_on(found, 300)
     var leaper = Leaper(found), count = rng.between(1, 150)
     while count <= terms.size {

@@ -1,6 +1,6 @@
-// A slow, plain search that's written from NOTES.md, for the real one to be compared with. It tries
-// every shape from every start, solves each from scratch, and only then picks the simplest answer.
-// It shares no arithmetic with the real one, and should never call it.
+// A slow, plain search that's written from README.md and NOTES.md, for the real one to be compared
+// with. It tries every shape from every start, solves each from scratch, and only then picks the
+// simplest answer. It shares no arithmetic with the real one, and should never call it.
 import big { Integer, Nat }
 import ./polynomial { Polynomial }
 import ./recurrence { Recurrence }

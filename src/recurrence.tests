@@ -1,17 +1,9 @@
-import ./samples { polynomial_of, sequence_of }
+import ./samples { rule_of, sequence_of }
 
-fn fibonacci(start: Size) -> Recurrence {
-  Recurrence {
-    lead: polynomial_of([1]),
-    multipliers: [polynomial_of([1]), polynomial_of([1])],
-    start,
-  }
-}
+fn fibonacci(start: Size) -> Recurrence { Recurrence { ..rule_of([1], [[1], [1]]), start } }
 
 // (n - 3)*a(n) = (n - 3)*a(n-1), which says nothing about a(3).
-fn silent_at_three() -> Recurrence {
-  Recurrence { lead: polynomial_of([-3, 1]), multipliers: [polynomial_of([-3, 1])], start: 1 }
-}
+fn silent_at_three() -> Recurrence { rule_of([-3, 1], [[-3, 1]]) }
 
 test "the check finds the first term that a rule doesn't give" {
   expect fibonacci(2).first_miss(sequence_of("1 1 2 3 5 8")) is none
@@ -23,8 +15,7 @@ test "the check finds the first term that a rule doesn't give" {
 
 test "each multiplier goes with its own earlier term, at the position being given" {
   // (n + 1)*a(n) = n^2*a(n-1) - 2*a(n-2)
-  multipliers: List<Polynomial> = [polynomial_of([0, 0, 1]), polynomial_of([-2])]
-  rule = Recurrence { lead: polynomial_of([1, 1]), multipliers, start: 2 }
+  rule = rule_of([1, 1], [[0, 0, 1], [-2]])
   expect rule.term_after(5, sequence_of("99 1/3 1/2").terms) == Fraction.parse("71/36")
   expect rule.first_miss(sequence_of("1/3 1/2 71/36", first: 3)) is none
   expect rule.first_miss(sequence_of("1/3 1/2 71/36", first: 0)) == 2

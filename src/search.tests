@@ -4,7 +4,7 @@ import ./drawn { carry_on, draw_sequence, draw_sparse }
 import ./plain_search { plain_search }
 import ./recurrence { Recurrence }
 import ./reduced { Reduced }
-import ./samples { generate, sequence_of }
+import ./samples { confirmed_in, generate, sequence_of }
 
 fn summarize(found: Confirmed) -> Text {
   "order {found.shape.order} degree {found.shape.degree} from {found.rule.start}"
@@ -17,8 +17,7 @@ fn outcome(terms: Str) -> Text {
 
 fn describe(searched: Outcome) -> Text {
   match searched {
-    :found(:single(found)) => summarize(found)
-    :found(:woven(first, second)) => "{summarize(first)} with {summarize(second)}"
+    :found(answer) => confirmed_in(answer).map(summarize).join(" with ")
     :no_rule(some(:failed(position))) => "failed at {position}"
     :no_rule(some(:spare_zeros)) => "spare zeros"
     :no_rule(none) => "no rule"
@@ -192,8 +191,7 @@ test "both strands need a rule" {
 fn expect_same_as_plain(whole: Sequence, spare_count: Size) {
   searched = search(whole, spare_count)
   rules: List<Recurrence> = match searched {
-    :found(:single(found)) => [found.rule]
-    :found(:woven(first, second)) => [first.rule, second.rule]
+    :found(answer) => confirmed_in(answer).map(found => found.rule)
     :no_rule(some(:failed(failed_at))) => {
       // The report calls this a spare term.
       expect whole.terms.size - spare_count <= failed_at - whole.first < whole.terms.size
@@ -246,12 +244,7 @@ test "the spare terms would notice a wrong multiplier, unless only zeros are pre
   var rng = random.new(seed)
   for count in 10..=30 by 2 {
     :found(answer) = search(draw_sparse(edit rng, count), rng.between(2, 4)) else continue
-    strands: List<Confirmed> = match answer {
-      :single(found) => [found]
-      :woven(first, second) => [first, second]
-    }
-
-    for found in strands {
+    for found in confirmed_in(answer) {
       expect would_notice_a_slip(found) or carry_on(found, 30).all(term => term.numerator.is_zero())
     }
   }
