@@ -10,6 +10,7 @@ import ./out_of_reach { OutOfReach, Request }
 import ./report { TermLine }
 import ./runner { Undetermined }
 import ./search { Answer }
+import ./trial { Confirmed }
 
 // Returns false if any line doesn't give what was asked for.
 pub fn print_earlier_terms(answer: Answer, options: Options) -> Bool {
@@ -56,31 +57,47 @@ pub fn print_later_terms(answer: Answer, next_position: Int, options: Options) -
   is_complete
 }
 
+// What's printed for a later position gives its term, or a true reason why it can't.
+pub spec fn is_true_line(
+  printed: [u8]?,
+  found: Confirmed,
+  position: Int,
+  request: Request,
+  is_given: Bool,
+) -> Bool {
+  opaque
+  if is_given {
+    any term: Fraction {
+      printed == "a({position}) = {term}\n"
+        and if is_stepped(found, position, request) { reaches(found, position, term) }
+    }
+  } else {
+    request == :at and printed == "a({position}) isn't predicted: it's out of reach\n"
+      or any stop: Int {
+        is_blocked(found, position, stop)
+          and printed == "a({position}) isn't predicted: the rule divides by zero at n = {stop}\n"
+      }
+  }
+}
+
 // Returns false if the line doesn't give what was asked for.
 pub fn print_later_term(edit forecast: Forecast, position: Int, request: Request) -> Bool {
   claim forecast.answer == old forecast.answer
   claim if old forecast.modulus is none {
-    if result {
-      any term: Fraction {
-        io.printed() == "a({position}) = {term}\n"
-          and if is_stepped(rule_for(forecast.answer, position), position, request) {
-            reaches(rule_for(forecast.answer, position), position, term)
-          }
-      }
-    } else {
-      request == :at and io.printed() == "a({position}) isn't predicted: it's out of reach\n"
-        or any stop: Int {
-          is_blocked(rule_for(forecast.answer, position), position, stop)
-            and io.printed()
-              == "a({position}) isn't predicted: the rule divides by zero at n = {stop}\n"
-        }
-    }
+    is_true_line(io.printed(), rule_for(forecast.answer, position), position, request, result)
   }
 
   line = later_line(edit forecast, position, request)
   Console.print(report.term_line(position, line))
-  prove if line is :out_of_reach {
-    io.printed() == "a({position}) isn't predicted: it's out of reach\n"
+  if forecast.modulus is none {
+    spec found = rule_for(forecast.answer, position)
+    if line is :term(term) {
+      proof term_line_is_true(io.printed(), found, position, request, term)
+    } else if line is :blocked(stop) {
+      proof blocked_line_is_true(io.printed(), found, position, request, stop)
+    } else {
+      prove io.printed() == "a({position}) isn't predicted: it's out of reach\n"
+    }
   }
 
   line.is_given()
@@ -111,4 +128,28 @@ fn later_line(edit forecast: Forecast, position: Int, request: Request) -> TermL
       OutOfReach {} => :out_of_reach
     }
   }
+}
+
+proof fn term_line_is_true(
+  printed: [u8]?,
+  found: Confirmed,
+  position: Int,
+  request: Request,
+  term: Fraction,
+) {
+  require printed == "a({position}) = {term}\n"
+  require if is_stepped(found, position, request) { reaches(found, position, term) }
+  claim is_true_line(printed, found, position, request, true)
+}
+
+proof fn blocked_line_is_true(
+  printed: [u8]?,
+  found: Confirmed,
+  position: Int,
+  request: Request,
+  stop: Int,
+) {
+  require printed == "a({position}) isn't predicted: the rule divides by zero at n = {stop}\n"
+  require is_blocked(found, position, stop)
+  claim is_true_line(printed, found, position, request, false)
 }
