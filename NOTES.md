@@ -9,7 +9,8 @@
 4. An earlier or later term, however far, is exactly what running the rule one term at a time would
    give, and a remainder is that of the exact term, and never rests on luck. Where the rule gives
    nothing, no term and no remainder is made up.
-5. Asking for a term changes no other line that's printed.
+5. An earlier term or a remainder doesn't depend on which other terms I asked for, and asking for
+   earlier terms changes no other line that's printed.
 6. I get the simplest rule found, and constant multipliers come before ones that depend on position.
 7. My terms are read exactly as I wrote them, however large, or else refused.
 8. No shortcut for speed loses a rule, and no fixed number hides one.
